@@ -1,0 +1,17 @@
+# Notes
+
+## Open questions
+SPEC.md leaves these open. Each has the answer that the package gives today.
+- **Which records are candidates for which shapes?** Every record is a candidate for every shape. To keep a shape to one kind of record, give it a check on a field such as `kind`.
+- **Do two links to one record count twice?** No. A team that lists Ann twice has one member.
+- **Is a link to a record that wasn't given an error?** No. It doesn't count toward a minimum, and a shortage names it.
+- **Does a record's link to itself count?** Yes. It's the shortest cycle.
+- **Does an explanation list all that's wrong?** It lists all that was wrong when the assumption was withdrawn. A link that was lost later is left out, since this very refusal may have caused the loss.
+
+## Rules that must always hold
+1. A record that is given a shape passes all of that shape's field checks, and has enough links to records that were given the shapes that it asks for.
+2. Records that are sound apart from depending on each other conform. Nothing is refused that could have been accepted.
+3. Every refusal has an explanation, and what it says about my records is true.
+4. No explanation goes in a circle. Following one always ends at a bad field or at too few links.
+5. Putting my records, links, shapes or rules in another order never changes a verdict.
+6. Validation finishes, however long the chains and cycles are.
