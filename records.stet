@@ -1,0 +1,39 @@
+// Records: the data that is validated.
+
+part of shapes
+
+pub type Value = text(Text) | int(Int) | float(F64) | bool(Bool)
+
+Value is Shown {
+  fn text(self) -> Text {
+    match self {
+      :text(text) => quoted(text)
+      :int(number) => "{number}"
+      // Without its point, a whole float would look like the integer that it isn't.
+      :float(number) if "{number}".to_int() is not none => "{number}.0"
+      :float(number) => "{number}"
+      :bool(flag) => "{flag}"
+    }
+  }
+}
+
+// Under each label, links has the ids of the records that this one links to. They're a set, so
+// naming a record twice doesn't count as two links.
+pub data Record { id: Text, fields: Map<Text, Value> = Map(), links: Map<Text, Set<Text>> = Map() }
+
+pub fn Record.new(take id: Text) -> Record { Record { id } }
+
+// Sets a field, in place of any value that it had.
+pub fn Record.field(take self, name: Str, take value: Value) -> Record {
+  @fields[name] = value
+  self
+}
+
+// Adds a link to the record with that id, which needn't exist yet.
+pub fn Record.link(take self, label: Str, to: Str) -> Record {
+  @links.get_or_insert(label, Set()).add(to)
+  self
+}
+
+// Ids and values come from outside, so a message escapes them, and they can't add lines to it.
+fn quoted(text: Str) -> Text { json.encode(Text(text)) }

@@ -1,0 +1,66 @@
+const nan = 0.0 / 0.0
+
+fn is_even(value: Value) -> Bool { value is :int(number) and number % 2 == 0 }
+
+test "a field keeps its last value, and a link is kept once" {
+  record = Record("a").field("n", :int(1)).field("n", :int(2)).link("to", "b").link("to", "b")
+  expect record.fields["n"] == :int(2) and record.links["to"].keys() == ["b"]
+}
+
+test "a check of a kind accepts just that kind" {
+  values: List<Value> = [:text("1"), :int(1), :float(1.0), :bool(true), :float(nan)]
+  expect values.map(v => Check.anything.accepts(v)) == [true, true, true, true, true]
+  expect values.map(v => Check.text.accepts(v)) == [true, false, false, false, false]
+  expect values.map(v => Check.int.accepts(v)) == [false, true, false, false, false]
+  expect values.map(v => Check.number.accepts(v)) == [false, true, true, false, false]
+  expect values.map(v => Check.bool.accepts(v)) == [false, false, false, true, false]
+  expect values.map(v => Check.one_of([:int(1)]).accepts(v)) == [false, true, false, false, false]
+}
+
+test "blank text and lengths go by Unicode" {
+  expect not Check.not_blank.accepts(:text(each("", " \t\n", "\u{a0}\u{3000}")))
+  expect Check.not_blank.accepts(:text(" a ")) and not Check.not_blank.accepts(:int(1))
+  lengths = ["é", "éé", "ééé", "éééé"].map(text => Check.length_between(2, 3).accepts(:text(text)))
+  expect lengths == [false, true, true, false]
+}
+
+test "a range includes its ends" {
+  expected = [false, true, true, true, false]
+  expect [0, 1, 2, 3, 4].map(n => Check.int_between(1, 3).accepts(:int(n))) == expected
+  expect [0, 1, 2, 3, 4].map(n => Check.number_between(0.5, 3.5).accepts(:int(n))) == expected
+  floats = [0.9, 1.0, 2.0, 3.0, 3.1]
+  expect floats.map(x => Check.number_between(1.0, 3.0).accepts(:float(x))) == expected
+  expect not Check.int_between(1, 3).accepts(:float(2.0))
+  expect not Check.number_between(1.0, 3.0).accepts(:float(nan))
+}
+
+test "a large integer isn't rounded into a range" {
+  edge = 1 << 53
+  check = Check.number_between(-F64(edge), F64(edge))
+  sign = each(1, -1)
+  expect check.accepts(:int(sign * edge)) and not check.accepts(:int(sign * (edge + 1)))
+  expect Check.number.accepts(:int(each(Int.min_value(), Int.max_value())))
+  expect not Check.number_between(F64(Int.max_value()), 1e30).accepts(:int(Int.max_value()))
+  expect not Check.number_between(-1e30, -1e19).accepts(:int(Int.min_value()))
+}
+
+test "a custom check calls its function" {
+  check = Check.custom("even", is_even)
+  expect check.accepts(:int(2)) and not check.accepts(:int(3)) and "{check}" == "even"
+}
+
+test "only an optional field may be absent, and it's still checked" {
+  is_optional = each(false, true)
+  rule = FieldRule { name: "n", check: :int, is_optional }
+  expect rule.accepts(Record("a")) == is_optional
+  expect rule.accepts(Record("a").field("n", :int(1)))
+  expect not rule.accepts(Record("a").field("n", :text("1")))
+}
+
+test "values and checks print as a message needs them" {
+  check = Check.one_of([:text("a\n\"b"), :int(3), :float(3.0), :float(0.5), :bool(true)])
+  expect "{check}" == `one of "a\n\"b", 3, 3.0, 0.5, true`
+  expect "{Check.one_of([:text("team")])}" == `"team"`
+  expect "{Check.length_between(1, 8)}" == "text of 1 to 8 characters"
+  expect "{Check.number_between(0.0, 0.5)}" == "a number from 0 to 0.5"
+}
