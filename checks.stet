@@ -32,6 +32,15 @@ pub fn Check.accepts(self, value: Value) -> Bool {
   }
 }
 
+fn Check.has_empty_range(self) -> Bool {
+  match self {
+    :length_between(low, high) => low > high
+    :int_between(low, high) => low > high
+    :number_between(low, high) => low > high or low.is_nan() or high.is_nan()
+    :anything | :text | :not_blank | :int | :number | :bool | :one_of(_) | :custom(_, _) => false
+  }
+}
+
 // Prints the words that complete "must be …".
 Check is Shown {
   fn text(self) -> Text {
@@ -45,6 +54,7 @@ Check is Shown {
       :number => "a number"
       :number_between(low, high) => "a number from {low} to {high}"
       :bool => "true or false"
+      :one_of([]) => "one of an empty list"
       :one_of([only]) => "{only}"
       :one_of(choices) => "one of {choices.map(choice => "{choice}").join(", ")}"
       :custom(description, _) => description

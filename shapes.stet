@@ -6,4 +6,4 @@ pub module
 import json
 import unicode
 
-part records, checks
+part records, checks, schema

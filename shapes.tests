@@ -64,3 +64,29 @@ test "values and checks print as a message needs them" {
   expect "{Check.length_between(1, 8)}" == "text of 1 to 8 characters"
   expect "{Check.number_between(0.0, 0.5)}" == "a number from 0 to 0.5"
 }
+
+test "a shape may link to itself, or to a later one" {
+  first = Shape("A").links("next", at_least: 1, to: "B").links("same", at_least: 1, to: "A")
+  expect Schema([first, Shape("B")]).shapes.keys() == ["A", "B"]
+}
+
+test "a schema refuses a repeated name, and a link to a shape that it lacks" {
+  expect Schema([Shape("A"), Shape("B"), Shape("A")]) fails :duplicate_shape("A")
+  expect Schema([Shape("A").links("next", at_least: 0, to: "a")]) fails :unknown_target("A", _)
+}
+
+test "a schema refuses a range with nothing in it" {
+  check: Check = each(
+    :int_between(2, 1),
+    :length_between(2, 1),
+    :number_between(2.0, 1.0),
+    :number_between(nan, 1.0),
+    :number_between(1.0, nan),
+  )
+  expect Schema([Shape("A").optional_field("n", check)]) fails :empty_range("A", "n")
+}
+
+test "a range may hold one value" {
+  check: Check = each(:int_between(1, 1), :length_between(0, 0), :number_between(1.0, 1.0))
+  expect Schema([Shape("A").field("n", check)]).shapes.size == 1
+}

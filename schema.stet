@@ -1,0 +1,69 @@
+// Shapes, and the schema that holds a set of them.
+
+part of shapes
+
+// Asks for at least this many links, under the label, to records that have the named shape. Links
+// to other records are allowed, and just don't count.
+pub data LinkRule { label: Text, at_least: Size, shape: Text }
+
+// A record has a shape if it meets all of these rules. It may have other fields and links too.
+pub data Shape { name: Text, field_rules: List<FieldRule> = [], link_rules: List<LinkRule> = [] }
+
+pub fn Shape.new(take name: Text) -> Shape { Shape { name } }
+
+// Asks for a field that passes the check. To check one field in two ways, call this twice.
+pub fn Shape.field(take self, take name: Text, take check: Check) -> Shape {
+  @field_rules.push(FieldRule { name, check })
+  self
+}
+
+// Asks that the field passes the check if it's there.
+pub fn Shape.optional_field(take self, take name: Text, take check: Check) -> Shape {
+  @field_rules.push(FieldRule { name, check, is_optional: true })
+  self
+}
+
+// Asks for links to records of the shape named by `to`, which may be this one or a later one.
+pub fn Shape.links(take self, take label: Text, at_least: Size, take to: Text) -> Shape {
+  @link_rules.push(LinkRule { label, at_least, shape: to })
+  self
+}
+
+// Each of these would otherwise blame sound records for a slip in the shapes.
+pub type SchemaError =
+  | duplicate_shape(Text)
+  | unknown_target(Text, LinkRule)  // The text is the name of the shape that has the rule.
+  | empty_range(Text, Text)         // These name a shape and its field.
+
+SchemaError is Shown {
+  fn text(self) -> Text {
+    match self {
+      :duplicate_shape(name) => "two shapes are named {name}"
+      :unknown_target(name, rule) => "{name} links to {rule.shape}, but no shape has that name"
+      :empty_range(name, field) => "{name} gives its field {field} a range with nothing in it"
+    }
+  }
+}
+
+// Shapes that refer only to each other. One schema can validate any number of sets of records.
+pub type Schema { pub readonly shapes: Map<Text, Shape> }
+
+pub fn Schema.new(take shapes: List<Shape>) -> Schema fails SchemaError {
+  var by_name = Map<Text, Shape>()
+  for shape in shapes {
+    if by_name.has(shape.name) { fail :duplicate_shape(shape.name) }
+    by_name[shape.name] = shape
+  }
+
+  for name, shape in by_name {
+    for rule in shape.link_rules {
+      if not by_name.has(rule.shape) { fail :unknown_target(name, rule) }
+    }
+
+    for rule in shape.field_rules {
+      if rule.check.has_empty_range() { fail :empty_range(name, rule.name) }
+    }
+  }
+
+  Schema { shapes: by_name }
+}
