@@ -5,5 +5,6 @@ pub module
 
 import json
 import unicode
+import ./withdrawal { Need }
 
-part records, checks, schema
+part records, checks, schema, report

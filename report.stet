@@ -1,0 +1,113 @@
+// Validation, and the verdicts that it reaches.
+
+part of shapes
+
+// The verdict on every record for every shape. Each such pair is a *candidate*, and rounds has the
+// round in which each was withdrawn, or none for one that conforms.
+pub type Report {
+  pub readonly schema: Schema,
+  pub readonly records: Map<Text, Record>,
+  rounds: List<Size?>,
+}
+
+// A link to that id could mean either record, so the verdicts would depend on their order.
+pub data DuplicateRecord { id: Text }
+
+DuplicateRecord is Shown {
+  fn text(self) -> Text { "two records have the id {quoted(@id)}" }
+}
+
+// A question about a misspelled name fails, so that it can't be taken for a refusal.
+pub type LookupError = unknown_record(Text) | unknown_shape(Text)
+
+LookupError is Shown {
+  fn text(self) -> Text {
+    match self {
+      :unknown_record(id) => "no record has the id {quoted(id)}"
+      :unknown_shape(name) => "no shape is named {name}"
+    }
+  }
+}
+
+// Judges every record against every shape.
+pub fn Schema.validate(self, take records: List<Record>) -> Report fails DuplicateRecord {
+  by_id = index_by_id(records)
+  rounds = withdrawal_rounds(self, by_id)
+  Report { schema: self, records: by_id, rounds }
+}
+
+pub fn Report.conforms(self, id: Str, shape: Str) -> Bool fails LookupError {
+  @check_names(id, shape)
+  @round_of(id, shape) is none
+}
+
+// Returns the names of the shapes that a record has, in the schema's order.
+pub fn Report.shapes_of(self, id: Str) -> List<Text> fails LookupError {
+  if not @records.has(id) { fail :unknown_record(id) }
+  @schema.shapes.keys().filter(shape => @round_of(id, shape) is none)
+}
+
+// Returns the ids of the records that have a shape, in the order they were given.
+pub fn Report.records_of(self, shape: Str) -> List<Text> fails LookupError {
+  if not @schema.shapes.has(shape) { fail :unknown_shape(shape) }
+  @records.keys().filter(id => @round_of(id, shape) is none)
+}
+
+fn Report.check_names(self, id: Str, shape: Str) fails LookupError {
+  if not @records.has(id) { fail :unknown_record(id) }
+  if not @schema.shapes.has(shape) { fail :unknown_shape(shape) }
+}
+
+fn Report.round_of(self, id: Str, shape: Str) -> Size? {
+  record_at = @records.position(id) else panic("the id was checked")
+  shape_at = @schema.shapes.position(shape) else panic("the shape's name was checked")
+  @rounds[candidate_at(@schema, record_at, shape_at)]
+}
+
+// Candidates are numbered record by record, and within a record in the schema's order.
+fn candidate_at(schema: Schema, record_at: Int, shape_at: Int) -> Size {
+  record_at * schema.shapes.size + shape_at
+}
+
+fn index_by_id(take records: List<Record>) -> Map<Text, Record> fails DuplicateRecord {
+  var by_id = Map<Text, Record>()
+  for record in take records {
+    id = copy record.id
+    if by_id.has(id) { fail DuplicateRecord { id } }
+    by_id.put(id, record)
+  }
+
+  by_id
+}
+
+fn withdrawal_rounds(schema: Schema, records: Map<Text, Record>) -> List<Size?> {
+  var is_flawed = List<Bool>(), needs = List<Need>()
+  for _, record in records {
+    for _, shape in schema.shapes {
+      owner = is_flawed.size
+      is_sound = shape.field_rules.all(rule => rule.accepts(record))
+      is_flawed.push(not is_sound)
+
+      // Most records fail most shapes on a field, and then their links needn't be looked at.
+      if not is_sound { continue }
+      for rule in shape.link_rules {
+        targets = targets_of(schema, records, record, rule)
+        needs.push(Need { owner, at_least: rule.at_least, targets })
+      }
+    }
+  }
+
+  withdrawal.settle(is_flawed, needs)
+}
+
+// Returns the candidates that could count toward one of a record's link rules.
+fn targets_of(
+  schema: Schema,
+  records: Map<Text, Record>,
+  record: Record,
+  rule: LinkRule,
+) -> List<Size> {
+  shape_at = schema.shapes.position(rule.shape) else panic("Schema.new checked each rule's shape")
+  ids = record.links.get(rule.label) else return []
+  ids.filter_map(id => candidate_at(schema, try records.position(id), shape_at))
+}
