@@ -35,5 +35,10 @@ pub fn Record.link(take self, label: Str, to: Str) -> Record {
   self
 }
 
+// Returns the ids that the record links to under a label, in the order they were added.
+pub fn Record.linked_ids(self, label: Str) -> List<Text> {
+  if @links.get(label) is some(ids) { ids.keys() } else { [] }
+}
+
 // Ids and values come from outside, so a message escapes them, and they can't add lines to it.
 fn quoted(text: Str) -> Text { json.encode(Text(text)) }

@@ -1,0 +1,60 @@
+// Why a record doesn't have a shape. A refusal is worked out when it's asked for, from the rounds
+// that the report keeps, since most records lack most shapes and few of those matter to anyone.
+
+part of shapes
+
+// The causes are all the rules that the record broke in the round that refused it. In round 0 they
+// are facts about the record itself. In a later one they're shortages left by earlier rounds.
+pub data Refusal { id: Text, shape: Text, round: Size, causes: List<Cause> }
+
+pub type Cause = missing_field(FieldRule) | bad_field(FieldRule, Value) | shortage(Shortage)
+
+// Sorts the ids that a record links to under the rule's label. Fewer remain than the rule needs.
+pub data Shortage {
+  rule: LinkRule,
+  remaining: List<Text>,  // Still assumed to have the rule's shape, though they may lose it too.
+  refused: List<Text>,    // Refused that shape in an earlier round.
+  dangling: List<Text>,   // No record has these ids.
+}
+
+// Returns why a record doesn't have a shape, or none if it does.
+pub fn Report.refusal(self, id: Str, shape: Str) -> Refusal? fails LookupError {
+  @check_names(id, shape)
+  @find_refusal(id, shape)
+}
+
+// Returns the refusals of all the shapes that a record doesn't have, in the schema's order.
+pub fn Report.refusals_of(self, id: Str) -> List<Refusal> fails LookupError {
+  if not @records.has(id) { fail :unknown_record(id) }
+  @schema.shapes.keys().filter_map(shape => @find_refusal(id, shape))
+}
+
+fn Report.find_refusal(self, id: Str, shape: Str) -> Refusal? {
+  round = try @round_of(id, shape)
+  record = @records[id]
+  rules = @schema.shapes[shape]
+  field_causes = rules.field_rules.filter_map(rule => field_cause(record, rule))
+  link_causes = rules.link_rules.filter_map(rule => @link_cause(record, rule, round))
+  Refusal { id, shape, round, causes: field_causes + link_causes }
+}
+
+fn field_cause(record: Record, rule: FieldRule) -> Cause? {
+  if rule.accepts(record) { return none }
+  value = record.fields.get(rule.name) else return :missing_field(rule)
+  :bad_field(rule, value)
+}
+
+// Judges a link rule as it stood when a round began. Counting a target that was refused in that
+// round or a later one could make two refusals blame each other.
+fn Report.link_cause(self, record: Record, rule: LinkRule, round: Size) -> Cause? {
+  ids = record.linked_ids(rule.label)
+  remaining = ids.filter(id => @records.has(id) and not @is_refused_before(id, rule.shape, round))
+  if remaining.size >= rule.at_least { return none }
+  refused = ids.filter(id => @records.has(id) and @is_refused_before(id, rule.shape, round))
+  dangling = ids.filter(id => not @records.has(id))
+  :shortage(Shortage { rule, remaining, refused, dangling })
+}
+
+fn Report.is_refused_before(self, id: Str, shape: Str, round: Size) -> Bool {
+  @round_of(id, shape) is some(refused_in) and refused_in < round
+}

@@ -1,0 +1,58 @@
+import shapes { Cause, FieldRule, LinkRule, Record, Schema, Shape, Shortage }
+import ./teams { member, team, team_schema }
+
+fn members_short(
+  take remaining: List<Text>,
+  take refused: List<Text>,
+  take dangling: List<Text>,
+) -> Cause {
+  rule = LinkRule { label: "member", at_least: 2, shape: "Member" }
+  :shortage(Shortage { rule, remaining, refused, dangling })
+}
+
+test "a refusal has the bad value, and the check that it failed" {
+  report = team_schema().validate([member("kid", 9, ["kid"])])
+  refusal = try report.refusal("kid", "Member")
+  rule = FieldRule { name: "age", check: :int_between(18, 120) }
+  expect refusal.round == 0 and refusal.causes == [:bad_field(rule, :int(9))]
+}
+
+test "a refusal has every rule that was broken, with fields first" {
+  refusal = try team_schema().validate([Record("red")]).refusal("red", "Team")
+  title = FieldRule { name: "title", check: :not_blank }
+  expect refusal.causes == [:missing_field(title), members_short([], [], [])]
+}
+
+test "a shortage says what became of each link" {
+  report = team_schema().validate([
+    team("red", ["ghost", "kid", "ann"]),
+    member("ann", 30, ["red"]),
+    member("kid", 9, ["red"]),
+  ])
+  refusal = try report.refusal("red", "Team")
+  expect refusal.round == 1 and refusal.causes == [members_short(["ann"], ["kid"], ["ghost"])]
+
+  // Ann was refused because of the team, so the team's refusal mustn't blame her.
+  expect report.refusal("ann", "Member")?.round == 2
+}
+
+test "two records that are refused in one round don't blame each other" {
+  schema = Schema([Shape("Pair").field("ok", :anything).links("to", at_least: 2, to: "Pair")])
+  report = schema.validate([
+    Record("a").field("ok", :bool(true)).link("to", "b").link("to", "bad"),
+    Record("b").field("ok", :bool(true)).link("to", "a").link("to", "bad"),
+    Record("bad"),
+  ])
+  refusal = try report.refusal(each("a", "b"), "Pair")
+  expect refusal.causes is [:shortage(shortage)] and shortage.refused == ["bad"]
+}
+
+test "a record has a refusal for just the shapes that it lacks" {
+  report = team_schema()
+    .validate([team("red", ["ann", "bo"]), member("ann", 30, ["red"]), member("bo", 30, ["red"])])
+  expect report.refusal("red", "Team") is none
+  expect report.refusals_of("red").map(refusal => refusal.shape) == ["Member"]
+  expect report.refusal("blue", "Team") fails :unknown_record("blue")
+  expect report.refusal("red", "Club") fails :unknown_shape("Club")
+  expect report.refusals_of("blue") fails :unknown_record("blue")
+}
