@@ -1,0 +1,185 @@
+// Compares the package with a plain reading of SPEC.md, on generated records and shapes. The model
+// has its own types, and calls nothing of the package's.
+
+import random
+import shapes { Record, Report, Schema, Shape }
+
+data Link { label: Int, to: Int }
+data Node { score: Int?, links: List<Link> }
+data Demand { label: Int, at_least: Size, kind: Int }
+data Kind { least_score: Int?, demands: List<Demand> }
+data World { nodes: List<Node>, kinds: List<Kind> }
+
+// Links may repeat, lead back to their own node or dangle. Scores are mostly good, so that cycles
+// survive and failures have far to travel.
+fn draw_world(seed: u32) -> World {
+  var rng = random.new(seed)
+  node_count = rng.between(1, 12)
+  kind_count = rng.between(1, 3)
+  nodes = List.filled_by(node_count, _ => Node {
+    score: if rng.chance(0.05) { none } else { rng.below(10) },
+    links: List.filled_by(rng.between(2, 8), _ => Link {
+      label: rng.below(2),
+      to: rng.below(node_count + 1),
+    }),
+  })
+
+  kinds = List.filled_by(kind_count, _ => Kind {
+    least_score: if rng.chance(0.3) { none } else { rng.below(3) },
+    demands: List.filled_by(rng.between(1, 2), _ => Demand {
+      label: rng.below(2),
+      at_least: [0, 1, 1, 1, 2, 2][rng.below(6)],
+      kind: rng.below(kind_count),
+    }),
+  })
+
+  World { nodes, kinds }
+}
+
+fn Kind.accepts_score(self, node: Node) -> Bool {
+  least = @least_score else return true
+  node.score is some(score) and score >= least
+}
+
+fn World.pairs(self) -> List<(Int, Int)> {
+  List.filled_by(@nodes.size * @kinds.size, at => (at / @kinds.size, at % @kinds.size))
+}
+
+fn World.holds(self, pair: (Int, Int), assumed: [(Int, Int)]) -> Bool {
+  node = @nodes[pair.0]
+  kind = @kinds[pair.1]
+  kind.accepts_score(node) and kind.demands.all(demand => {
+    found = assumed.count(
+      ((to, has)) => has == demand.kind and node.links.has(Link { label: demand.label, to })
+    )
+    found >= demand.at_least
+  })
+}
+
+// Withdraws one failing assumption at a time, in an order that the seed chooses.
+fn World.conforming(self, seed: u32) -> List<(Int, Int)> {
+  var rng = random.new(seed), assumed = @pairs()
+  rng.shuffle(edit assumed)
+  while assumed.find_where(pair => not @holds(pair, assumed)) is some(at) { _ = assumed.remove(at) }
+  assumed
+}
+
+// Gives the world to the package, with its records, links, shapes and rules all shuffled.
+fn World.validate(self, seed: u32) -> Report {
+  var rng = random.new(seed), records = List<Record>(), all_shapes = List<Shape>()
+  for at, node in @nodes {
+    var record = Record("r{at}"), links = copy node.links
+    if node.score is some(score) { record = record.field("score", :int(score)) }
+    rng.shuffle(edit links)
+    for link in links { record = record.link("l{link.label}", "r{link.to}") }
+    records.push(record)
+  }
+
+  for at, kind in @kinds {
+    var shape = Shape("S{at}")
+    if kind.least_score is some(least) { shape = shape.field("score", :int_between(least, 9)) }
+    for demand in kind.demands {
+      shape = shape.links("l{demand.label}", demand.at_least, "S{demand.kind}")
+    }
+
+    rng.shuffle(edit shape.link_rules)
+    all_shapes.push(shape)
+  }
+
+  rng.shuffle(edit records)
+  rng.shuffle(edit all_shapes)
+  Schema(all_shapes).validate(records)
+}
+
+test "the verdicts are the model's, in whatever order either one works" (seed: u32, order: u32) {
+  world = draw_world(seed)
+  report = world.validate(order)
+  conforming = world.conforming(order)
+  for (node, kind) in world.pairs() {
+    expected = conforming.has((node, kind))
+    expect report.conforms("r{node}", "S{kind}") == expected
+    expect report.shapes_of("r{node}").has("S{kind}") == expected
+    expect report.records_of("S{kind}").has("r{node}") == expected
+    expect report.refusals_of("r{node}").any(refusal => refusal.shape == "S{kind}") != expected
+  }
+}
+
+// The order of a refusal's causes and ids follows the input's, so this sorts it away.
+fn sorted_words(report: Report, id: Str, shape: Str) -> List<Text> {
+  report.explain(id, shape)
+    .replace(",", "")
+    .words()
+    .map(word => Text(word.trim_suffix(";")))
+    .sorted()
+}
+
+test "order doesn't change what an explanation says" (seed: u32, order: u32) {
+  world = draw_world(seed)
+  one = world.validate(seed)
+  other = world.validate(order)
+  for (node, kind) in world.pairs() {
+    expect sorted_words(one, "r{node}", "S{kind}") == sorted_words(other, "r{node}", "S{kind}")
+  }
+}
+
+fn number_in(name: Str) -> Int {
+  name[1..].to_int() else panic("each name ends in its number")
+}
+
+// Reads each trace from its end, as a doubter would: a step may use only the world's own data, and
+// the steps that have been accepted already.
+test "a trace proves its refusal, with no step that rests on itself" (seed: u32) {
+  world = draw_world(seed)
+  report = world.validate(seed)
+  for start in world.pairs() {
+    var assumed = world.pairs()
+    trace = report.trace("r{start.0}", "S{start.1}")
+    for refusal in reverse trace {
+      pair = (number_in(refusal.id), number_in(refusal.shape))
+      expect assumed.has(pair) and not world.holds(pair, assumed) and not refusal.causes.is_empty()
+      for cause in refusal.causes { expect world.is_true(cause, pair, assumed) }
+      assumed.retain(other => other != pair)
+    }
+
+    expect assumed.has(start) == report.conforms("r{start.0}", "S{start.1}")
+  }
+}
+
+fn World.is_true(self, cause: shapes.Cause, pair: (Int, Int), assumed: [(Int, Int)]) -> Bool {
+  node = @nodes[pair.0]
+  kind = @kinds[pair.1]
+  match cause {
+    :missing_field(_) => node.score is none and not kind.accepts_score(node)
+    :bad_field(_, value) =>
+      value is :int(score) and node.score == score and not kind.accepts_score(node)
+    :shortage(shortage) => {
+      rule = shortage.rule
+      demand = Demand {
+        label: number_in(rule.label),
+        at_least: rule.at_least,
+        kind: number_in(rule.shape),
+      }
+
+      linked = Set.of(node.links.filter(link => link.label == demand.label).map(link => link.to))
+      listed = (shortage.remaining + shortage.refused + shortage.dangling).map(id => number_in(id))
+      kind.demands.has(demand)
+        and listed.sorted() == linked.keys().sorted()
+        and shortage.remaining.size < demand.at_least
+        and shortage.refused.all(id => not assumed.has((number_in(id), demand.kind)))
+        and shortage.dangling.all(id => number_in(id) >= @nodes.size)
+    }
+  }
+}
+
+test "the generated worlds have both lasting cycles and long failures" {
+  var mixed = 0, deep = 0
+  for seed in 0..200 {
+    world = draw_world(u32(seed))
+    report = world.validate(0)
+    rounds = world.pairs().filter_map(((node, kind)) => report.refusal("r{node}", "S{kind}")?.round)
+    if 0 < rounds.size < world.pairs().size { mixed += 1 }
+    if rounds.any(round => round >= 3) { deep += 1 }
+  }
+
+  expect mixed >= 50 and deep >= 30
+}
