@@ -1,0 +1,79 @@
+// Runs the layouts that would be slowest for a validator that rescans or recurses, checks their
+// answers, and prints their times.
+
+import shapes { Record, Report, Schema, Shape }
+
+const size = 1_000_000
+
+data Wrong { what: Text }
+
+fn confirm(is_right: Bool, what: Str) {
+  if not is_right { fail Wrong { what } }
+}
+
+fn timed_validate(name: Str, schema: Schema, take records: List<Record>) -> Report {
+  start = Clock.monotonic()
+  report = schema.validate(records)
+  Console.print("{name}: validated {report.records.size} records in {Clock.monotonic() - start}")
+  report
+}
+
+fn node_shape() -> Shape {
+  Shape("Node").field("n", :int).links("next", at_least: 1, to: "Node")
+}
+
+fn ring() -> List<Record> {
+  List.filled_by(
+    size,
+    at => Record("r{at}").field("n", :int(at)).link("next", "r{(at + 1) % size}"),
+  )
+}
+
+fn sound_ring() {
+  report = timed_validate("sound ring", Schema([node_shape()]), ring())
+  confirm(report.records_of("Node").size == size, "a sound ring conforms")
+}
+
+// Each round withdraws one record, and a hub that links to them all loses one link a round.
+fn broken_ring_with_hub() {
+  var records = ring(), hub = Record("hub").field("n", :int(0))
+  records[size - 1].fields["n"] = :text("bad")
+  for at in 0..size { hub = hub.link("next", "r{at}") }
+  records.push(hub)
+  report = timed_validate("broken ring with a hub", Schema([node_shape()]), records)
+  confirm(report.records_of("Node").is_empty(), "a broken ring is refused")
+  confirm(report.refusal("hub", "Node")?.round == size, "the hub is the last to go")
+
+  start = Clock.monotonic()
+  lines = report.explain("hub", "Node").count("\n") + 1
+  Console.print("  explained in {lines} lines in {Clock.monotonic() - start}")
+  confirm(lines == 2 * (size + 1), "each refusal is explained once")
+}
+
+// Each record is of one kind in twenty, and has five links to records of the next kind.
+fn twenty_kinds() {
+  schema = Schema(List.filled_by(20, kind => {
+    Shape("S{kind}")
+      .field("kind", :one_of([:int(kind)]))
+      .links("to", at_least: 2, to: "S{(kind + 1) % 20}")
+  }))
+
+  rows = size.ceil_div(20)
+  records = List.filled_by(rows * 20, at => {
+    var record = Record("r{at}").field("kind", :int(at % 20))
+    for step in 0..5 {
+      record = record.link("to", "r{(at * 7919 + step) % rows * 20 + (at + 1) % 20}")
+    }
+
+    record
+  })
+
+  report = timed_validate("twenty kinds", schema, records)
+  confirm(report.records_of("S7").size == rows, "each record has the shape of its kind")
+}
+
+fn main() {
+  sound_ring()
+  broken_ring_with_hub()
+  twenty_kinds()
+}
