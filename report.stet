@@ -82,18 +82,22 @@ fn index_by_id(take records: List<Record>) -> Map<Text, Record> fails DuplicateR
 
 fn withdrawal_rounds(schema: Schema, records: Map<Text, Record>) -> List<Size?> {
   var is_flawed = List<Bool>(), needs = List<Need>()
-  for _, record in records {
-    for _, shape in schema.shapes {
-      owner = is_flawed.size
-      is_sound = shape.field_rules.all(rule => rule.accepts(record))
-      is_flawed.push(not is_sound)
+  for owner in 0..records.size * schema.shapes.size {
+    invariant is_flawed.size == owner
+    invariant withdrawal.are_within(needs, records.size * schema.shapes.size)
 
-      // Most records fail most shapes on a field, and then their links needn't be looked at.
-      if not is_sound { continue }
-      for rule in shape.link_rules {
-        targets = targets_of(schema, records, record, rule)
-        needs.push(Need { owner, at_least: rule.at_least, targets })
-      }
+    record = records.value_at(owner / schema.shapes.size)
+    shape = schema.shapes.value_at(owner % schema.shapes.size)
+    is_sound = shape.field_rules.all(rule => rule.accepts(record))
+    is_flawed.push(not is_sound)
+
+    // Most records fail most shapes on a field, and then their links needn't be looked at.
+    if not is_sound { continue }
+    for rule in shape.link_rules {
+      invariant withdrawal.are_within(needs, records.size * schema.shapes.size)
+
+      targets = targets_of(schema, records, record, rule)
+      needs.push(Need { owner, at_least: rule.at_least, targets })
     }
   }
 
@@ -107,6 +111,8 @@ fn targets_of(
   record: Record,
   rule: LinkRule,
 ) -> List<Size> {
+  claim every target in result { target < records.size * schema.shapes.size }
+
   shape_at = schema.shapes.position(rule.shape) else panic("Schema.new checked each rule's shape")
   ids = record.links.get(rule.label) else return []
   ids.filter_map(id => candidate_at(schema, try records.position(id), shape_at))
