@@ -9,6 +9,7 @@ pub type Report {
   pub readonly records: Map<Text, Record>,
   rounds: List<Size?>,
 }
+  claim is_settled(@schema, @records, @rounds)
 
 // A link to that id could mean either record, so the verdicts would depend on their order.
 pub data DuplicateRecord { id: Text }
@@ -31,24 +32,42 @@ LookupError is Shown {
 
 // Judges every record against every shape.
 pub fn Schema.validate(self, take records: List<Record>) -> Report fails DuplicateRecord {
+  claim fails == has_repeated_id(old records)
+  claim if succeeds {
+    identical(result.schema, self) and is_index_of(result.records, old records)
+  }
+
   by_id = index_by_id(records)
   rounds = withdrawal_rounds(self, by_id)
   Report { schema: self, records: by_id, rounds }
 }
 
 pub fn Report.conforms(self, id: Str, shape: Str) -> Bool fails LookupError {
+  claim fails == not (@records.has(id) and @schema.shapes.has(shape))
+  claim if succeeds { result == @has_shape(id, shape) }
+
   @check_names(id, shape)
   @round_of(id, shape) is none
 }
 
 // Returns the names of the shapes that a record has, in the schema's order.
 pub fn Report.shapes_of(self, id: Str) -> List<Text> fails LookupError {
+  claim fails == not @records.has(id)
+  claim if succeeds {
+    every shape: Text { result.has(shape) == @has_shape(id, shape) }
+  }
+
   if not @records.has(id) { fail :unknown_record(id) }
   @schema.shapes.keys().filter(shape => @round_of(id, shape) is none)
 }
 
 // Returns the ids of the records that have a shape, in the order they were given.
 pub fn Report.records_of(self, shape: Str) -> List<Text> fails LookupError {
+  claim fails == not @schema.shapes.has(shape)
+  claim if succeeds {
+    every id: Text { result.has(id) == @has_shape(id, shape) }
+  }
+
   if not @schema.shapes.has(shape) { fail :unknown_shape(shape) }
   @records.keys().filter(id => @round_of(id, shape) is none)
 }
@@ -70,8 +89,13 @@ fn candidate_at(schema: Schema, record_at: Int, shape_at: Int) -> Size {
 }
 
 fn index_by_id(take records: List<Record>) -> Map<Text, Record> fails DuplicateRecord {
+  claim fails == has_repeated_id(old records)
+  claim if succeeds { is_index_of(result, old records) }
+
   var by_id = Map<Text, Record>()
-  for record in take records {
+  for at, record in take records {
+    invariant is_index_of(by_id, (old records)[..at])
+
     id = copy record.id
     if by_id.has(id) { fail DuplicateRecord { id } }
     by_id.put(id, record)
@@ -81,10 +105,19 @@ fn index_by_id(take records: List<Record>) -> Map<Text, Record> fails DuplicateR
 }
 
 fn withdrawal_rounds(schema: Schema, records: Map<Text, Record>) -> List<Size?> {
+  claim is_settled(schema, records, result)
+
   var is_flawed = List<Bool>(), needs = List<Need>()
   for owner in 0..records.size * schema.shapes.size {
     invariant is_flawed.size == owner
     invariant withdrawal.are_within(needs, records.size * schema.shapes.size)
+    invariant every done, flawed in is_flawed { flawed == not is_sound_at(schema, records, done) }
+    invariant every need in needs { stands_for_a_rule(schema, records, need) }
+    invariant every done in 0..owner {
+      if not is_flawed[done] {
+        has_needs_for(schema, records, needs, done, rules_at(schema, done))
+      }
+    }
 
     record = records.value_at(owner / schema.shapes.size)
     shape = schema.shapes.value_at(owner % schema.shapes.size)
@@ -93,15 +126,30 @@ fn withdrawal_rounds(schema: Schema, records: Map<Text, Record>) -> List<Size?> 
 
     // Most records fail most shapes on a field, and then their links needn't be looked at.
     if not is_sound { continue }
-    for rule in shape.link_rules {
+    for at, rule in shape.link_rules {
       invariant withdrawal.are_within(needs, records.size * schema.shapes.size)
+      invariant every need in needs { stands_for_a_rule(schema, records, need) }
+      invariant every done in 0..owner {
+        if not is_flawed[done] {
+          has_needs_for(schema, records, needs, done, rules_at(schema, done))
+        }
+      }
+
+      invariant has_needs_for(schema, records, needs, owner, shape.link_rules[..at])
 
       targets = targets_of(schema, records, record, rule)
       needs.push(Need { owner, at_least: rule.at_least, targets })
     }
   }
 
-  withdrawal.settle(is_flawed, needs)
+  rounds = withdrawal.settle(is_flawed, needs)
+  prove every id, _ in records {
+    every name, _ in schema.shapes { has_grounds(schema, records, rounds, id, name) }
+  } by {
+    grounds_carry_over(schema, records, is_flawed, needs, rounds, id, name)
+  }
+
+  rounds
 }
 
 // Returns the candidates that could count toward one of a record's link rules.
@@ -112,6 +160,7 @@ fn targets_of(
   rule: LinkRule,
 ) -> List<Size> {
   claim every target in result { target < records.size * schema.shapes.size }
+  claim result == numbered(schema, records, linked(record, rule.label), rule.shape)
 
   shape_at = schema.shapes.position(rule.shape) else panic("Schema.new checked each rule's shape")
   ids = record.links.get(rule.label) else return []

@@ -47,8 +47,21 @@ SchemaError is Shown {
 
 // Shapes that refer only to each other. One schema can validate any number of sets of records.
 pub type Schema { pub readonly shapes: Map<Text, Shape> }
+  claim every _, shape in @shapes {
+    every rule in shape.link_rules { @shapes.has(rule.shape) }
+  }
 
-pub fn Schema.new(take shapes: List<Shape>) -> Schema fails SchemaError {
+pub fn Schema.new(shapes: [Shape]) -> Schema fails SchemaError {
+  claim if succeeds {
+    every shape in shapes { identical(result.shapes.get(shape.name), some(shape)) }
+  }
+
+  claim if succeeds {
+    every name, shape in result.shapes {
+      name == shape.name and any given in shapes { identical(given, shape) }
+    }
+  }
+
   var by_name = Map<Text, Shape>()
   for shape in shapes {
     if by_name.has(shape.name) { fail :duplicate_shape(shape.name) }

@@ -7,4 +7,4 @@ import json
 import unicode
 import ./withdrawal { Need }
 
-part records, checks, schema, report, refusals, traces
+part records, checks, schema, report, refusals, traces, meaning, proofs/report

@@ -1,0 +1,83 @@
+// What a verdict means, in terms of the records and shapes that were given. The package's claims
+// are written in these terms, and none of this is compiled.
+
+part of shapes
+
+// Whether the report says that a record has a shape. It's false for an unknown id or name.
+pub spec fn Report.has_shape(self, id: Str, shape: Str) -> Bool {
+  withdrawal.stands(@rounds, number_of(@schema, @records, id, shape))
+}
+
+// Whether a record was still assumed to have a shape when a round began.
+pub spec fn Report.had_shape(self, id: Str, shape: Str, round: Int) -> Bool {
+  withdrawal.stood(@rounds, number_of(@schema, @records, id, shape), round)
+}
+
+pub spec fn passes_fields(record: Record, shape: Shape) -> Bool {
+  every rule in shape.field_rules { passes_field(record, rule) }
+}
+
+pub spec fn passes_field(record: Record, rule: FieldRule) -> Bool {
+  if record.fields.get(rule.name) is some(value) {
+    rule.check.accepts(value)
+  } else {
+    rule.is_optional
+  }
+}
+
+pub spec fn linked(record: Record, label: Str) -> [Text] {
+  if record.links.get(label) is some(ids) { ids.keys() } else { [] }
+}
+
+spec fn is_settled(schema: Schema, records: Map<Text, Record>, rounds: [Size?]) -> Bool {
+  rounds.size == records.size * schema.shapes.size and every id, _ in records {
+    every name, _ in schema.shapes { has_grounds(schema, records, rounds, id, name) }
+  }
+}
+
+// A candidate that stands meets every rule, counting only links to others that stand. One that was
+// withdrawn broke a rule even with the help of all that were still assumed when its round began.
+spec fn has_grounds(
+  schema: Schema,
+  records: Map<Text, Record>,
+  rounds: [Size?],
+  id: Str,
+  name: Str,
+) -> Bool {
+  record = records.get(id) else return false
+  shape = schema.shapes.get(name) else return false
+  verdict = rounds.get(number_of(schema, records, id, name)) else return false
+  if verdict is some(round) {
+    not passes_fields(record, shape) or any rule in shape.link_rules {
+      linked(record, rule.label)
+          .count(to => withdrawal.stood(rounds, number_of(schema, records, to, rule.shape), round))
+        < rule.at_least
+    }
+  } else {
+    passes_fields(record, shape) and every rule in shape.link_rules {
+      linked(record, rule.label)
+          .count(to => withdrawal.stands(rounds, number_of(schema, records, to, rule.shape)))
+        >= rule.at_least
+    }
+  }
+}
+
+// A candidate's number, or -1 if there's no such record or shape.
+spec fn number_of(schema: Schema, records: Map<Text, Record>, id: Str, shape: Str) -> Int {
+  record_at = records.position(id) else return -1
+  shape_at = schema.shapes.position(shape) else return -1
+  record_at * schema.shapes.size + shape_at
+}
+
+pub spec fn has_repeated_id(records: [Record]) -> Bool {
+  any later in 0..records.size {
+    any earlier in 0..later { records[earlier].id == records[later].id }
+  }
+}
+
+// Whether the map has just these records, in this order, each under its id.
+pub spec fn is_index_of(by_id: Map<Text, Record>, records: [Record]) -> Bool {
+  by_id.size == records.size and every at, record in records {
+    by_id.key_at(at) == record.id and identical(by_id.value_at(at), record)
+  }
+}

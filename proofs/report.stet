@@ -1,0 +1,141 @@
+// Terms and lemmas for the proof that the numbered needs say just what the records and shapes do.
+
+part of shapes
+
+spec fn record_of(schema: Schema, records: Map<Text, Record>, candidate: Int) -> Record? {
+  if schema.shapes.size == 0 or not 0 <= candidate / schema.shapes.size < records.size {
+    return none
+  }
+
+  records.value_at(candidate / schema.shapes.size)
+}
+
+spec fn shape_of(schema: Schema, candidate: Int) -> Shape? {
+  if schema.shapes.size == 0 or candidate < 0 { return none }
+  schema.shapes.value_at(candidate % schema.shapes.size)
+}
+
+spec fn rules_at(schema: Schema, candidate: Int) -> [LinkRule] {
+  if shape_of(schema, candidate) is some(shape) { shape.link_rules } else { [] }
+}
+
+spec fn is_sound_at(schema: Schema, records: Map<Text, Record>, candidate: Int) -> Bool {
+  record_of(schema, records, candidate) is some(record)
+    and shape_of(schema, candidate) is some(shape)
+    and passes_fields(record, shape)
+}
+
+// The numbers of the candidates that some ids stand for, leaving out those that dangle.
+spec fn numbered(schema: Schema, records: Map<Text, Record>, ids: [Text], shape: Str) -> [Int] {
+  ids.filter(id => records.has(id)).map(id => number_of(schema, records, id, shape))
+}
+
+spec fn is_need_for(
+  schema: Schema,
+  records: Map<Text, Record>,
+  need: Need,
+  rule: LinkRule,
+) -> Bool {
+  record_of(schema, records, need.owner) is some(record)
+    and need.at_least == rule.at_least
+    and need.targets == numbered(schema, records, linked(record, rule.label), rule.shape)
+}
+
+spec fn stands_for_a_rule(schema: Schema, records: Map<Text, Record>, need: Need) -> Bool {
+  any rule in rules_at(schema, need.owner) { is_need_for(schema, records, need, rule) }
+}
+
+spec fn has_needs_for(
+  schema: Schema,
+  records: Map<Text, Record>,
+  needs: [Need],
+  owner: Int,
+  rules: [LinkRule],
+) -> Bool {
+  every rule in rules {
+    any need in needs {
+      need.owner == owner and is_need_for(schema, records, need, rule)
+    }
+  }
+}
+
+proof fn number_reads_back(schema: Schema, records: Map<Text, Record>, id: Str, name: Str) {
+  require records.has(id), schema.shapes.has(name)
+
+  spec number = number_of(schema, records, id, name)
+  claim 0 <= number < records.size * schema.shapes.size
+  claim identical(record_of(schema, records, number), records.get(id))
+  claim identical(shape_of(schema, number), schema.shapes.get(name))
+}
+
+proof fn counts_carry_over(
+  schema: Schema,
+  records: Map<Text, Record>,
+  rounds: [Size?],
+  ids: [Text],
+  shape: Str,
+  round: Int,
+) {
+  claim numbered(schema, records, ids, shape).count(target => withdrawal.stands(rounds, target))
+    == ids.count(to => withdrawal.stands(rounds, number_of(schema, records, to, shape)))
+  claim numbered(schema, records, ids, shape)
+      .count(target => withdrawal.stood(rounds, target, round))
+    == ids.count(to => withdrawal.stood(rounds, number_of(schema, records, to, shape), round))
+
+  last = ids.last() else return
+  earlier = ids[..ids.size - 1]
+  counts_carry_over(schema, records, rounds, earlier, shape, round)
+  prove ids == earlier + [last]
+  prove numbered(schema, records, ids, shape)
+    == numbered(schema, records, earlier, shape)
+      + if records.has(last) { [number_of(schema, records, last, shape)] } else { [] }
+}
+
+proof fn grounds_carry_over(
+  schema: Schema,
+  records: Map<Text, Record>,
+  is_flawed: [Bool],
+  needs: [Need],
+  rounds: [Size?],
+  id: Str,
+  name: Str,
+) {
+  require records.has(id), schema.shapes.has(name)
+  require is_flawed.size == records.size * schema.shapes.size, rounds.size == is_flawed.size
+  require every done, flawed in is_flawed { flawed == not is_sound_at(schema, records, done) }
+  require every need in needs { stands_for_a_rule(schema, records, need) }
+  require every done in 0..is_flawed.size {
+    if not is_flawed[done] {
+      has_needs_for(schema, records, needs, done, rules_at(schema, done))
+    }
+  }
+
+  require every candidate, flawed in is_flawed {
+    if flawed { rounds[candidate] is not none }
+  }
+
+  require every need in needs {
+    if withdrawal.stands(rounds, need.owner) { withdrawal.standing(rounds, need) >= need.at_least }
+  }
+
+  require withdrawal.all_have_causes(is_flawed, needs, rounds)
+  claim has_grounds(schema, records, rounds, id, name)
+
+  number_reads_back(schema, records, id, name)
+  number = number_of(schema, records, id, name)
+  record = records[id]
+  round = rounds[number] else 0
+  prove every need in needs {
+    every rule in schema.shapes[name].link_rules {
+      if need.owner == number and is_need_for(schema, records, need, rule) {
+        withdrawal.standing(rounds, need) == linked(record, rule.label)
+            .count(to => withdrawal.stands(rounds, number_of(schema, records, to, rule.shape)))
+          and withdrawal.standing_at(rounds, need, round) == linked(record, rule.label).count(
+            to => withdrawal.stood(rounds, number_of(schema, records, to, rule.shape), round)
+          )
+      }
+    }
+  } by {
+    counts_carry_over(schema, records, rounds, linked(record, rule.label), rule.shape, round)
+  }
+}
