@@ -7,4 +7,4 @@ import json
 import unicode
 import ./withdrawal { Need }
 
-part records, checks, schema, report, refusals, traces, meaning, proofs/report
+part records, checks, schema, report, refusals, traces, meaning, laws, proofs/report, proofs/laws

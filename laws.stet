@@ -1,0 +1,66 @@
+// Laws that hold for every report. None of this is compiled.
+
+part of shapes
+
+// A record that is given a shape really meets it, by the final verdicts on the records it links to.
+pub proof fn accepted_records_meet_their_shapes(report: Report, id: Str, name: Str) {
+  require report.has_shape(id, name)
+  claim report.records.has(id) and report.schema.shapes.has(name)
+  claim passes_fields(report.records[id], report.schema.shapes[name])
+  claim every rule in report.schema.shapes[name].link_rules {
+    linked(report.records[id], rule.label).count(to => report.has_shape(to, rule.shape))
+      >= rule.at_least
+  }
+}
+
+// Pick any pairs of a record and a shape. If each would meet its shape given the others, as those
+// in a sound cycle do, then all of them are accepted.
+pub proof fn sound_cycles_conform(report: Report, group: Set<(Text, Text)>) {
+  require supports_itself(report, group)
+  claim every pair in group { report.has_shape(pair.0, pair.1) }
+
+  prove every pair in group { report.has_shape(pair.0, pair.1) } by {
+    group_outlasts(report, group, round_after(report, pair.0, pair.1))
+  }
+}
+
+pub spec fn supports_itself(report: Report, group: Set<(Text, Text)>) -> Bool {
+  every pair in group {
+    report.records.get(pair.0) is some(record)
+      and report.schema.shapes.get(pair.1) is some(shape)
+      and passes_fields(record, shape)
+      and every rule in shape.link_rules {
+        linked(record, rule.label).count(to => group.has((to, rule.shape))) >= rule.at_least
+      }
+  }
+}
+
+// Two reports agree if they were given the same records and shapes, however those were ordered.
+pub proof fn order_never_changes_a_verdict(one: Report, other: Report, id: Str, name: Str) {
+  require is_repeated_in(one, other), is_repeated_in(other, one)
+  claim one.has_shape(id, name) == other.has_shape(id, name)
+
+  verdicts_outlast(one, other, round_after(other, id, name))
+  verdicts_outlast(other, one, round_after(one, id, name))
+}
+
+// Whether the other report has each of this one's records and shapes, in any order, and with their
+// fields, links and rules in any order too.
+pub spec fn is_repeated_in(one: Report, other: Report) -> Bool {
+  (every id, record in one.records {
+    other.records.get(id) is some(twin) and is_same_record(record, twin)
+  })
+    and every name, shape in one.schema.shapes {
+      other.schema.shapes.get(name) is some(twin) and is_same_shape(shape, twin)
+    }
+}
+
+pub spec fn is_same_record(one: Record, other: Record) -> Bool {
+  (every name: Text { identical(one.fields.get(name), other.fields.get(name)) })
+    and every label: Text { is_permutation(linked(one, label), linked(other, label)) }
+}
+
+pub spec fn is_same_shape(one: Shape, other: Shape) -> Bool {
+  is_permutation(one.field_rules, other.field_rules)
+    and is_permutation(one.link_rules, other.link_rules)
+}
