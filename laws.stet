@@ -35,6 +35,28 @@ pub spec fn supports_itself(report: Report, group: Set<(Text, Text)>) -> Bool {
   }
 }
 
+// Each record that a refusal blames has a refusal of its own, from an earlier round. Rounds start
+// at 0, so following the blame can't come back to where it began, and ends at a refusal that blames
+// no one.
+pub proof fn blame_never_goes_in_a_circle(
+  report: Report,
+  refusal: Refusal,
+  shortage: Shortage,
+  blamed: Text,
+  next: Refusal,
+) {
+  require report.bears_out(refusal), shortage.refused.has(blamed)
+  require any cause in refusal.causes { cause is :shortage(given) and identical(given, shortage) }
+
+  spec shape = shortage.rule.shape
+  claim report.records.has(blamed)
+    and report.schema.shapes.has(shape)
+    and not report.has_shape(blamed, shape)
+  claim if next.id == blamed and next.shape == shape and report.bears_out(next) {
+    next.round < refusal.round
+  }
+}
+
 // Two reports agree if they were given the same records and shapes, however those were ordered.
 pub proof fn order_never_changes_a_verdict(one: Report, other: Report, id: Str, name: Str) {
   require is_repeated_in(one, other), is_repeated_in(other, one)

@@ -29,6 +29,50 @@ pub spec fn linked(record: Record, label: Str) -> [Text] {
   if record.links.get(label) is some(ids) { ids.keys() } else { [] }
 }
 
+// Whether a refusal has its true round and at least one cause, and each cause is a rule of the
+// shape that the record really breaks.
+pub spec fn Report.bears_out(self, refusal: Refusal) -> Bool {
+  record = @records.get(refusal.id) else return false
+  shape = @schema.shapes.get(refusal.shape) else return false
+  @had_shape(refusal.id, refusal.shape, refusal.round)
+    and not @had_shape(refusal.id, refusal.shape, refusal.round + 1)
+    and refusal.causes.size > 0
+    and every cause in refusal.causes { @is_real_cause(record, shape, cause, refusal.round) }
+}
+
+pub spec fn Report.is_real_cause(
+  self,
+  record: Record,
+  shape: Shape,
+  cause: Cause,
+  round: Int,
+) -> Bool {
+  match cause {
+    :missing_field(rule) =>
+      has_field_rule(shape, rule) and not rule.is_optional and not record.fields.has(rule.name)
+    :bad_field(rule, value) => has_field_rule(shape, rule)
+      and identical(record.fields.get(rule.name), some(value))
+      and not passes_field(record, rule)
+    :shortage(shortage) =>
+      shape.link_rules.has(shortage.rule) and @is_real_shortage(record, shortage, round)
+  }
+}
+
+pub spec fn has_field_rule(shape: Shape, rule: FieldRule) -> Bool {
+  any own in shape.field_rules { identical(own, rule) }
+}
+
+// Whether a shortage sorts the record's links as they stood when the round began, with too few
+// left.
+pub spec fn Report.is_real_shortage(self, record: Record, shortage: Shortage, round: Int) -> Bool {
+  ids = linked(record, shortage.rule.label)
+  shape = shortage.rule.shape
+  shortage.remaining.size < shortage.rule.at_least
+    and shortage.remaining == ids.filter(id => @had_shape(id, shape, round))
+    and shortage.refused == ids.filter(id => @records.has(id) and not @had_shape(id, shape, round))
+    and shortage.dangling == ids.filter(id => not @records.has(id))
+}
+
 spec fn is_settled(schema: Schema, records: Map<Text, Record>, rounds: [Size?]) -> Bool {
   rounds.size == records.size * schema.shapes.size and every id, _ in records {
     every name, _ in schema.shapes { has_grounds(schema, records, rounds, id, name) }

@@ -19,6 +19,12 @@ pub data Shortage {
 
 // Returns why a record doesn't have a shape, or none if it does.
 pub fn Report.refusal(self, id: Str, shape: Str) -> Refusal? fails LookupError {
+  claim fails == not (@records.has(id) and @schema.shapes.has(shape))
+  claim if succeeds { (result is none) == @has_shape(id, shape) }
+  claim if succeeds and result is some(found) {
+    found.id == id and found.shape == shape and @bears_out(found)
+  }
+
   @check_names(id, shape)
   @find_refusal(id, shape)
 }
@@ -30,15 +36,39 @@ pub fn Report.refusals_of(self, id: Str) -> List<Refusal> fails LookupError {
 }
 
 fn Report.find_refusal(self, id: Str, shape: Str) -> Refusal? {
+  claim (result is none) == @has_shape(id, shape)
+  claim if result is some(found) {
+    found.id == id and found.shape == shape and @bears_out(found)
+  }
+
   round = try @round_of(id, shape)
   record = @records[id]
   rules = @schema.shapes[shape]
   field_causes = rules.field_rules.filter_map(rule => field_cause(record, rule))
   link_causes = rules.link_rules.filter_map(rule => @link_cause(record, rule, round))
+  prove has_grounds(@schema, @records, @rounds, id, shape)
+  prove passes_fields(record, rules) or field_causes.size > 0
+  prove every rule in rules.link_rules {
+    linked(record, rule.label).count(to => @had_shape(to, rule.shape, round)) >= rule.at_least
+      or link_causes.size > 0
+  }
+
+  prove every cause in field_causes { @is_real_cause(record, rules, cause, round) }
+  prove every cause in link_causes { @is_real_cause(record, rules, cause, round) }
   Refusal { id, shape, round, causes: field_causes + link_causes }
 }
 
 fn field_cause(record: Record, rule: FieldRule) -> Cause? {
+  claim (result is none) == passes_field(record, rule)
+  claim if result is some(cause) {
+    match cause {
+      :missing_field(broken) => identical(broken, rule) and not record.fields.has(rule.name)
+      :bad_field(broken, found) =>
+        identical(broken, rule) and identical(record.fields.get(rule.name), some(found))
+      :shortage(_) => false
+    }
+  }
+
   if rule.accepts(record) { return none }
   value = record.fields.get(rule.name) else return :missing_field(rule)
   :bad_field(rule, value)
@@ -47,6 +77,15 @@ fn field_cause(record: Record, rule: FieldRule) -> Cause? {
 // Judges a link rule as it stood when a round began. Counting a target that was refused in that
 // round or a later one could make two refusals blame each other.
 fn Report.link_cause(self, record: Record, rule: LinkRule, round: Size) -> Cause? {
+  proved require @schema.shapes.has(rule.shape)
+  claim (result is none)
+    == (linked(record, rule.label).count(to => @had_shape(to, rule.shape, round)) >= rule.at_least)
+  claim if result is some(cause) {
+    cause is :shortage(shortage)
+      and shortage.rule == rule
+      and @is_real_shortage(record, shortage, round)
+  }
+
   ids = record.linked_ids(rule.label)
   remaining = ids.filter(id => @records.has(id) and not @is_refused_before(id, rule.shape, round))
   if remaining.size >= rule.at_least { return none }
