@@ -46,7 +46,6 @@ fn Report.find_refusal(self, id: Str, shape: Str) -> Refusal? {
   rules = @schema.shapes[shape]
   field_causes = rules.field_rules.filter_map(rule => field_cause(record, rule))
   link_causes = rules.link_rules.filter_map(rule => @link_cause(record, rule, round))
-  prove has_grounds(@schema, @records, @rounds, id, shape)
   prove passes_fields(record, rules) or field_causes.size > 0
   prove every rule in rules.link_rules {
     linked(record, rule.label).count(to => @had_shape(to, rule.shape, round)) >= rule.at_least

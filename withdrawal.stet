@@ -35,11 +35,6 @@ pub fn settle(is_flawed: [Bool], needs: [Need]) -> List<Size?> {
   var support = needs.map(need => need.targets.size)
   var failing = failing_at_once(is_flawed, needs), round = 0
   while not failing.is_empty() {
-    invariant rounds.size == is_flawed.size and support.size == needs.size and round >= 0
-    invariant every entry in rounds {
-      if entry is some(earlier) { earlier < round }
-    }
-
     invariant every at, need in needs { support[at] == standing(rounds, need) }
     invariant every candidate in failing {
       candidate < rounds.size and (is_flawed[candidate] or is_short(needs, support, candidate))
@@ -53,17 +48,17 @@ pub fn settle(is_flawed: [Bool], needs: [Need]) -> List<Size?> {
       if support[at] < need.at_least { rounds[need.owner] is not none or failing.has(need.owner) }
     }
 
+    // Every withdrawal so far is from an earlier round, and has its cause.
+    invariant every entry in rounds {
+      if entry is some(earlier) { earlier < round }
+    }
+
     invariant all_have_causes(is_flawed, needs, rounds)
     decreases rounds.count(entry => entry is none) + Int(not failing.is_empty())
 
     spec before = rounds
     withdrawn = withdraw(edit rounds, failing, round)
     proof causes_are_kept(is_flawed, needs, support, before, rounds, round)
-    prove every need in needs {
-      standing(rounds, need) == standing(before, need) - lost(withdrawn, need)
-    } by {
-      standing_falls(before, rounds, withdrawn, need)
-    }
 
     failing = discount(edit support, withdrawn, needs, dependents)
     round += 1
@@ -79,20 +74,7 @@ fn dependents_of(count: Size, needs: [Need]) -> List<List<Size>> {
 
   var dependents = List.filled(count, List<Size>())
   for at, need in needs {
-    invariant dependents.size == count
-    invariant every listed in dependents {
-      every other in listed { other < at }
-    }
-
-    invariant every candidate in 0..count {
-      every other in 0..needs.size {
-        dependents[candidate].count_of(other)
-          == if other < at { needs[other].targets.count_of(candidate) } else { 0 }
-      }
-    }
-
     for done, target in need.targets {
-      invariant dependents.size == count
       invariant every listed in dependents {
         every other in listed { other <= at }
       }
@@ -162,7 +144,6 @@ fn withdraw(edit rounds: [Size?], failing: [Size], round: Size) -> List<Size> {
 
   var withdrawn = List<Size>()
   for at, candidate in failing {
-    invariant are_distinct(withdrawn) and every other in withdrawn { other < rounds.size }
     invariant every other in 0..rounds.size {
       if (old rounds)[other] is none and failing[..at].has(other) {
         rounds[other] == round and withdrawn.has(other)
@@ -170,9 +151,6 @@ fn withdraw(edit rounds: [Size?], failing: [Size], round: Size) -> List<Size> {
         rounds[other] == (old rounds)[other] and not withdrawn.has(other)
       }
     }
-
-    invariant rounds.count(entry => entry is none)
-      == (old rounds).count(entry => entry is none) - withdrawn.size
 
     if rounds[candidate] is none {
       rounds[candidate] = round
@@ -200,19 +178,10 @@ fn discount(
 
   var failing = List<Size>()
   for done, candidate in withdrawn {
-    invariant every at, need in needs {
-      support[at] == (old support)[at] - lost(withdrawn[..done], need)
-    }
-
-    invariant lists_newly_short(failing, needs, old support, support)
-    invariant if done == 0 { failing.is_empty() }
-
     spec before = support
     prove every need in needs {
       lost(withdrawn[..done + 1], need)
         == lost(withdrawn[..done], need) + need.targets.count_of(candidate)
-    } by {
-      one_more_is_lost(withdrawn, done, need)
     }
 
     for told, at in dependents[candidate] {

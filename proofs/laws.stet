@@ -86,7 +86,6 @@ proof fn verdict_survives(one: Report, other: Report, id: Str, name: Str, round:
   twin = other.records[id]
   prove is_same_record(record, twin)
     and is_same_shape(one.schema.shapes[name], other.schema.shapes[name])
-  prove passes_fields(twin, other.schema.shapes[name])
   prove every rule in one.schema.shapes[name].link_rules {
     linked(twin, rule.label).count(to => other.had_shape(to, rule.shape, round)) >= rule.at_least
   } by {

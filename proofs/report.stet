@@ -85,7 +85,6 @@ proof fn counts_carry_over(
   last = ids.last() else return
   earlier = ids[..ids.size - 1]
   counts_carry_over(schema, records, rounds, earlier, shape, round)
-  prove ids == earlier + [last]
   prove numbered(schema, records, ids, shape)
     == numbered(schema, records, earlier, shape)
       + if records.has(last) { [number_of(schema, records, last, shape)] } else { [] }

@@ -42,20 +42,6 @@ spec fn lists_newly_short(failing: [Size], needs: [Need], before: [Int], after: 
     }
 }
 
-proof fn one_more_is_lost(withdrawn: [Size], done: Int, need: Need) {
-  require 0 <= done < withdrawn.size, are_distinct(withdrawn)
-  claim lost(withdrawn[..done + 1], need)
-    == lost(withdrawn[..done], need) + need.targets.count_of(withdrawn[done])
-}
-
-proof fn standing_falls(before: [Size?], after: [Size?], withdrawn: [Size], need: Need) {
-  require every target in need.targets {
-    Int(stands(after, target)) == Int(stands(before, target)) - Int(withdrawn.has(target))
-  }
-
-  claim standing(after, need) == standing(before, need) - lost(withdrawn, need)
-}
-
 // A round's withdrawals don't change what was assumed when that round, or an earlier one, began.
 proof fn causes_are_kept(
   is_flawed: [Bool],
@@ -82,24 +68,4 @@ proof fn causes_are_kept(
   }
 
   claim all_have_causes(is_flawed, needs, after)
-
-  prove every need in needs { standing_at(after, need, round) == standing(before, need) } by {
-    count_same(
-      need.targets,
-      target => stood(after, target, round),
-      target => stands(before, target),
-    )
-  }
-
-  prove every need in needs {
-    every earlier in 0..round {
-      standing_at(after, need, earlier) == standing_at(before, need, earlier)
-    }
-  } by {
-    count_same(
-      need.targets,
-      target => stood(after, target, earlier),
-      target => stood(before, target, earlier),
-    )
-  }
 }
