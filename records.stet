@@ -10,7 +10,8 @@ Value is Shown {
       :text(text) => quoted(text)
       :int(number) => "{number}"
       // Without its point, a whole float would look like the integer that it isn't.
-      :float(number) if "{number}".to_int() is not none => "{number}.0"
+      :float(number) if "{number}".trim_prefix("-").bytes.all(byte => byte.is_digit()) =>
+        "{number}.0"
       :float(number) => "{number}"
       :bool(flag) => "{flag}"
     }
@@ -41,4 +42,13 @@ pub fn Record.linked_ids(self, label: Str) -> List<Text> {
 }
 
 // Ids and values come from outside, so a message escapes them, and they can't add lines to it.
-fn quoted(text: Str) -> Text { json.encode(Text(text)) }
+fn quoted(text: Str) -> Text {
+  var safe = ""
+
+  // JSON leaves some characters as they are, such as Unicode's line separator.
+  for char in json.encode(Text(text)).chars {
+    if char.is_unsafe_to_print() { safe.add("\\u{Int(char).hex(4)}") } else { safe.push_char(char) }
+  }
+
+  safe
+}

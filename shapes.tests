@@ -65,6 +65,11 @@ test "values and checks print as a message needs them" {
   expect "{Check.number_between(0.0, 0.5)}" == "a number from 0 to 0.5"
 }
 
+test "a huge float doesn't print as an integer, and no text can break a line" {
+  expect "{Value.float(-1e19)} {Value.float(1e300)}" == "-10000000000000000000.0 1e+300"
+  expect "{Value.text("é\u{1b}\u{85}\u{2028}\u{202e}")}" == `"é\u001b\u0085\u2028\u202e"`
+}
+
 test "a shape may link to itself, or to a later one" {
   first = Shape("A").links("next", at_least: 1, to: "B").links("same", at_least: 1, to: "A")
   expect Schema([first, Shape("B")]).shapes.keys() == ["A", "B"]
