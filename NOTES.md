@@ -15,3 +15,13 @@ SPEC.md leaves these open. Each has the answer that the package gives today.
 4. No explanation goes in a circle. Following one always ends at a bad field or at too few links.
 5. Putting my records, links, shapes or rules in another order never changes a verdict.
 6. Validation finishes, however long the chains and cycles are.
+
+## Other rules
+- Ids, names and labels are compared exactly as they're spelled, and may be empty.
+- Setting a record's field again replaces its value. Giving a shape two rules for one field asks for both.
+- Two link rules on one label are counted separately, so one link may count toward both.
+- Shapes are listed in the schema's order, and records and links in the order they were given. A refusal's field causes come before its shortages.
+- The order of the input may change the order of an explanation's parts, but not what they say.
+- `:number` accepts an infinite float, and `:int` refuses a whole float such as 3.0.
+- A message puts ids and text values in quotes, and escapes control characters and line breaks in them.
+- A shortage's message says "at most", since the links that remained may have been refused later.
