@@ -9,22 +9,41 @@ pub data LinkRule { label: Text, at_least: Size, shape: Text }
 // A record has a shape if it meets all of these rules. It may have other fields and links too.
 pub data Shape { name: Text, field_rules: List<FieldRule> = [], link_rules: List<LinkRule> = [] }
 
-pub fn Shape.new(take name: Text) -> Shape { Shape { name } }
+pub fn Shape.new(take name: Text) -> Shape {
+  claim result.name == old name and result.field_rules.is_empty() and result.link_rules.is_empty()
+
+  Shape { name }
+}
 
 // Asks for a field that passes the check. To check one field in two ways, call this twice.
 pub fn Shape.field(take self, take name: Text, take check: Check) -> Shape {
+  spec rule = FieldRule { name: old name, check: old check, is_optional: false }
+
+  claim identical(result.field_rules, old @field_rules + [rule])
+  claim result.name == old @name and result.link_rules == old @link_rules
+
   @field_rules.push(FieldRule { name, check })
   self
 }
 
 // Asks that the field passes the check if it's there.
 pub fn Shape.optional_field(take self, take name: Text, take check: Check) -> Shape {
+  spec rule = FieldRule { name: old name, check: old check, is_optional: true }
+
+  claim identical(result.field_rules, old @field_rules + [rule])
+  claim result.name == old @name and result.link_rules == old @link_rules
+
   @field_rules.push(FieldRule { name, check, is_optional: true })
   self
 }
 
 // Asks for links to records of the shape named by `to`, which may be this one or a later one.
 pub fn Shape.links(take self, take label: Text, at_least: Size, take to: Text) -> Shape {
+  spec rule = LinkRule { label: old label, at_least, shape: old to }
+
+  claim result.link_rules == old @link_rules + [rule]
+  claim result.name == old @name and identical(result.field_rules, old @field_rules)
+
   @link_rules.push(LinkRule { label, at_least, shape: to })
   self
 }
