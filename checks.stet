@@ -17,6 +17,14 @@ pub type Check =
   | custom(Text, fn(Value) -> Bool)  // The text completes "must be …" in an explanation.
 
 pub fn Check.accepts(self, value: Value) -> Bool {
+  // Blank text, and whether an integer lies between two floats, are left to the tests.
+  claim match value {
+    :text(text) => self is :not_blank or result == @admits_text(text)
+    :int(number) => self is :number_between(_, _) or result == @admits_int(number)
+    :float(number) => result == @admits_float(number)
+    :bool(flag) => result == @admits_bool(flag)
+  }
+
   match self {
     :anything => true
     :text => value is :text(_)

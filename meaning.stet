@@ -25,6 +25,48 @@ pub spec fn passes_field(record: Record, rule: FieldRule) -> Bool {
   }
 }
 
+// For each kind of value, the checks that accept it. Check.accepts goes check by check instead.
+
+spec fn Check.admits_text(self, text: Str) -> Bool {
+  match self {
+    :anything | :text => true
+    :length_between(low, high) => low <= text.char_count() <= high
+    :one_of(choices) => any choice in choices { choice is :text(other) and other == text }
+    :custom(_, passes) => passes(:text(text))
+    else => false
+  }
+}
+
+spec fn Check.admits_int(self, number: Int) -> Bool {
+  match self {
+    :anything | :int | :number => true
+    :int_between(low, high) => low <= number <= high
+    :one_of(choices) => any choice in choices { choice is :int(other) and other == number }
+    :custom(_, passes) => passes(:int(number))
+    else => false
+  }
+}
+
+spec fn Check.admits_float(self, number: F64) -> Bool {
+  match self {
+    :anything => true
+    :number => not number.is_nan()
+    :number_between(low, high) => low <= number <= high
+    :one_of(choices) => any choice in choices { choice is :float(other) and other == number }
+    :custom(_, passes) => passes(:float(number))
+    else => false
+  }
+}
+
+spec fn Check.admits_bool(self, flag: Bool) -> Bool {
+  match self {
+    :anything | :bool => true
+    :one_of(choices) => any choice in choices { choice is :bool(other) and other == flag }
+    :custom(_, passes) => passes(:bool(flag))
+    else => false
+  }
+}
+
 pub spec fn linked(record: Record, label: Str) -> [Text] {
   if record.links.get(label) is some(ids) { ids.keys() } else { [] }
 }

@@ -17,6 +17,38 @@ test "a check of a kind accepts just that kind" {
   expect values.map(v => Check.one_of([:int(1)]).accepts(v)) == [false, true, false, false, false]
 }
 
+test "a number may be infinite, and a range has an infinity only if it reaches that far" {
+  infinity = F64.infinity()
+  value = Value.float(each(infinity, -infinity))
+  expect Check.number.accepts(value) and Check.number_between(-infinity, infinity).accepts(value)
+  expect not Check.number_between(-F64.max_value(), F64.max_value()).accepts(value)
+}
+
+test "any of the choices is accepted, and nothing else" {
+  choices: List<Value> = [:text("red"), :int(1), :float(2.0), :bool(false), :text("blue")]
+  others: List<Value> = [:text("Red"), :float(1.0), :int(2), :bool(true), :text("")]
+  expect choices.all(value => Check.one_of(choices).accepts(value))
+  expect not others.any(value => Check.one_of(choices).accepts(value))
+  expect not choices.any(value => Check.one_of([]).accepts(value))
+}
+
+test "text is blank just when all of it is whitespace" (text: Text) {
+  padding = each("", " \n", "\u{2003}")
+  is_blank = text.chars.all(char => char.is_space())
+  expect Check.not_blank.accepts(:text("{padding}{text}{padding}")) != is_blank
+}
+
+test "an integer is compared exactly with bounds that are negative or have a fraction" {
+  for low in -9..=9 {
+    for high in low..=9 {
+      quarters = Check.number_between(F64(low) / 4.0, F64(high) / 4.0)
+      for number in -3..=3 {
+        expect quarters.accepts(:int(number)) == (low <= 4 * number <= high)
+      }
+    }
+  }
+}
+
 test "blank text and lengths go by Unicode" {
   expect not Check.not_blank.accepts(:text(each("", " \t\n", "\u{a0}\u{3000}")))
   expect Check.not_blank.accepts(:text(" a ")) and not Check.not_blank.accepts(:int(1))
