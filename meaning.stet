@@ -82,6 +82,36 @@ pub spec fn Report.bears_out(self, refusal: Refusal) -> Bool {
     and every cause in refusal.causes { @is_real_cause(record, shape, cause, refusal.round) }
 }
 
+// Whether a refusal has one cause for each rule that was broken in its round. The field rules come
+// first, and both kinds are in the shape's order.
+pub spec fn Report.is_complete(self, refusal: Refusal) -> Bool {
+  record = @records.get(refusal.id) else return false
+  shape = @schema.shapes.get(refusal.shape) else return false
+  fields = shape.field_rules.filter(rule => not passes_field(record, rule))
+  links = shape.link_rules.filter(rule => @was_short(record, rule, refusal.round))
+  refusal.causes.size == fields.size + links.size
+    and are_about_fields(refusal.causes[..fields.size], fields)
+    and are_about_links(refusal.causes[fields.size..], links)
+}
+
+pub spec fn Report.was_short(self, record: Record, rule: LinkRule, round: Int) -> Bool {
+  linked(record, rule.label).count(to => @had_shape(to, rule.shape, round)) < rule.at_least
+}
+
+pub spec fn are_about_fields(causes: [Cause], rules: [FieldRule]) -> Bool {
+  causes.size == rules.size and every at, cause in causes {
+    match cause {
+      :missing_field(rule) | :bad_field(rule, _) => identical(rule, rules[at])
+      :shortage(_) => false
+    }
+  }
+}
+
+pub spec fn are_about_links(causes: [Cause], rules: [LinkRule]) -> Bool {
+  causes.size == rules.size
+    and every at, cause in causes { cause is :shortage(shortage) and shortage.rule == rules[at] }
+}
+
 pub spec fn Report.is_real_cause(
   self,
   record: Record,

@@ -22,7 +22,7 @@ pub fn Report.refusal(self, id: Str, shape: Str) -> Refusal? fails LookupError {
   claim fails == not (@records.has(id) and @schema.shapes.has(shape))
   claim if succeeds { (result is none) == @has_shape(id, shape) }
   claim if succeeds and result is some(found) {
-    found.id == id and found.shape == shape and @bears_out(found)
+    found.id == id and found.shape == shape and @bears_out(found) and @is_complete(found)
   }
 
   @check_names(id, shape)
@@ -38,7 +38,7 @@ pub fn Report.refusals_of(self, id: Str) -> List<Refusal> fails LookupError {
 fn Report.find_refusal(self, id: Str, shape: Str) -> Refusal? {
   claim (result is none) == @has_shape(id, shape)
   claim if result is some(found) {
-    found.id == id and found.shape == shape and @bears_out(found)
+    found.id == id and found.shape == shape and @bears_out(found) and @is_complete(found)
   }
 
   round = try @round_of(id, shape)
@@ -54,6 +54,14 @@ fn Report.find_refusal(self, id: Str, shape: Str) -> Refusal? {
 
   prove every cause in field_causes { @is_real_cause(record, rules, cause, round) }
   prove every cause in link_causes { @is_real_cause(record, rules, cause, round) }
+  prove are_about_fields(
+    field_causes,
+    rules.field_rules.filter(rule => not passes_field(record, rule)),
+  )
+  prove are_about_links(
+    link_causes,
+    rules.link_rules.filter(rule => @was_short(record, rule, round)),
+  )
   Refusal { id, shape, round, causes: field_causes + link_causes }
 }
 

@@ -23,6 +23,26 @@ test "a refusal has every rule that was broken, with fields first" {
   expect refusal.causes == [:missing_field(title), members_short([], [], [])]
 }
 
+test "a refusal lists several rules of each kind in their order, and none that was met" {
+  shape = Shape("S")
+    .links("x", at_least: 1, to: "S")
+    .field("c", :int)
+    .field("fine", :bool)
+    .field("a", :int)
+    .links("met", at_least: 1, to: "S")
+    .optional_field("a", :text)
+    .links("w", at_least: 2, to: "S")
+  record = Record("r").field("a", :bool(true)).field("fine", :bool(true)).link("met", "r")
+  refusal = try Schema([shape]).validate([record]).refusal("r", "S")
+  expect refusal.causes.map(cause => "{cause}") == [
+    "c is missing, but must be an integer",
+    "a is true, but must be an integer",
+    "a is true, but must be text",
+    "x needs 1 link to S, but has none",
+    "w needs 2 links to S, but has none",
+  ]
+}
+
 test "a shortage says what became of each link" {
   report = team_schema().validate([
     team("red", ["ghost", "kid", "ann"]),
