@@ -31,6 +31,15 @@ pub fn Report.refusal(self, id: Str, shape: Str) -> Refusal? fails LookupError {
 
 // Returns the refusals of all the shapes that a record doesn't have, in the schema's order.
 pub fn Report.refusals_of(self, id: Str) -> List<Refusal> fails LookupError {
+  spec lacked = @schema.shapes.keys().filter(shape => not @has_shape(id, shape))
+
+  claim fails == not @records.has(id)
+  claim if succeeds {
+    result.size == lacked.size and every at, found in result {
+      found.id == id and found.shape == lacked[at] and @bears_out(found) and @is_complete(found)
+    }
+  }
+
   if not @records.has(id) { fail :unknown_record(id) }
   @schema.shapes.keys().filter_map(shape => @find_refusal(id, shape))
 }

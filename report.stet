@@ -57,6 +57,10 @@ pub fn Report.shapes_of(self, id: Str) -> List<Text> fails LookupError {
     every shape: Text { result.has(shape) == @has_shape(id, shape) }
   }
 
+  claim if succeeds {
+    result == @schema.shapes.keys().filter(shape => @has_shape(id, shape))
+  }
+
   if not @records.has(id) { fail :unknown_record(id) }
   @schema.shapes.keys().filter(shape => @round_of(id, shape) is none)
 }
@@ -66,6 +70,10 @@ pub fn Report.records_of(self, shape: Str) -> List<Text> fails LookupError {
   claim fails == not @schema.shapes.has(shape)
   claim if succeeds {
     every id: Text { result.has(id) == @has_shape(id, shape) }
+  }
+
+  claim if succeeds {
+    result == @records.keys().filter(id => @has_shape(id, shape))
   }
 
   if not @schema.shapes.has(shape) { fail :unknown_shape(shape) }

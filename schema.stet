@@ -81,8 +81,12 @@ pub fn Schema.new(shapes: [Shape]) -> Schema fails SchemaError {
     }
   }
 
+  claim if succeeds { result.shapes.keys() == shapes.map(shape => shape.name) }
+
   var by_name = Map<Text, Shape>()
-  for shape in shapes {
+  for at, shape in shapes {
+    invariant by_name.keys() == shapes[..at].map(done => done.name)
+
     if by_name.has(shape.name) { fail :duplicate_shape(shape.name) }
     by_name[shape.name] = shape
   }

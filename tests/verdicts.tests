@@ -60,3 +60,13 @@ test "a misspelled name isn't taken for a refusal" {
   expect report.shapes_of("b") fails :unknown_record("b")
   expect report.records_of("team") fails :unknown_shape("team")
 }
+
+test "shapes and refusals are in the schema's order, and records in the order they were given" {
+  schema = Schema(["M", "Z", "A", "Q"].map(name => Shape(name).field("n", :int)))
+  report = schema.validate(
+    ["m", "z", "a", "q"].map(id => Record(id).field("n", :int(0))) + [Record("empty")]
+  )
+  expect report.shapes_of("a") == ["M", "Z", "A", "Q"]
+  expect report.refusals_of("empty").map(refusal => refusal.shape) == ["M", "Z", "A", "Q"]
+  expect report.records_of("A") == ["m", "z", "a", "q"]
+}
