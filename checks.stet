@@ -41,6 +41,8 @@ pub fn Check.accepts(self, value: Value) -> Bool {
 }
 
 fn Check.has_empty_range(self) -> Bool {
+  claim result != has_ordered_bounds(self)
+
   match self {
     :length_between(low, high) => low > high
     :int_between(low, high) => low > high

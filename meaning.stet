@@ -185,6 +185,24 @@ spec fn number_of(schema: Schema, records: Map<Text, Record>, id: Str, shape: St
   record_at * schema.shapes.size + shape_at
 }
 
+// Whether each shape has a name of its own, links only to these shapes, and has no empty range.
+pub spec fn is_well_formed(shapes: [Shape]) -> Bool {
+  shapes.all_distinct(shape => shape.name) and every shape in shapes {
+    (every rule in shape.link_rules {
+      any target in shapes { target.name == rule.shape }
+    }) and every rule in shape.field_rules { has_ordered_bounds(rule.check) }
+  }
+}
+
+spec fn has_ordered_bounds(check: Check) -> Bool {
+  match check {
+    :length_between(low, high) => low <= high
+    :int_between(low, high) => low <= high
+    :number_between(low, high) => low <= high
+    else => true
+  }
+}
+
 pub spec fn has_repeated_id(records: [Record]) -> Bool {
   any later in 0..records.size {
     any earlier in 0..later { records[earlier].id == records[later].id }

@@ -71,6 +71,7 @@ pub type Schema { pub readonly shapes: Map<Text, Shape> }
   }
 
 pub fn Schema.new(shapes: [Shape]) -> Schema fails SchemaError {
+  claim succeeds == is_well_formed(shapes)
   claim if succeeds {
     every shape in shapes { identical(result.shapes.get(shape.name), some(shape)) }
   }
@@ -91,15 +92,25 @@ pub fn Schema.new(shapes: [Shape]) -> Schema fails SchemaError {
     by_name[shape.name] = shape
   }
 
-  for name, shape in by_name {
-    for rule in shape.link_rules {
-      if not by_name.has(rule.shape) { fail :unknown_target(name, rule) }
-    }
-
-    for rule in shape.field_rules {
-      if rule.check.has_empty_range() { fail :empty_range(name, rule.name) }
-    }
+  for shape in shapes { check_rules(shape, by_name) }
+  prove every name, _ in by_name {
+    any target in shapes { target.name == name }
   }
 
+  prove every shape in shapes { identical(by_name.get(shape.name), some(shape)) }
   Schema { shapes: by_name }
+}
+
+fn check_rules(shape: Shape, by_name: Map<Text, Shape>) fails SchemaError {
+  claim succeeds
+    == ((every rule in shape.link_rules { by_name.has(rule.shape) })
+      and every rule in shape.field_rules { has_ordered_bounds(rule.check) })
+
+  for rule in shape.link_rules {
+    if not by_name.has(rule.shape) { fail :unknown_target(shape.name, rule) }
+  }
+
+  for rule in shape.field_rules {
+    if rule.check.has_empty_range() { fail :empty_range(shape.name, rule.name) }
+  }
 }

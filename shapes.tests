@@ -123,6 +123,15 @@ test "a schema refuses a range with nothing in it" {
   expect Schema([Shape("A").optional_field("n", check)]) fails :empty_range("A", "n")
 }
 
+test "a slip is found in a later rule of a later shape, and its message names it" {
+  sound = Shape("B").field("m", :int).links("up", at_least: 1, to: "A")
+  (shape, message) = each(
+    (sound.links("down", at_least: 1, to: "C"), "B links to C, but no shape has that name"),
+    (sound.field("n", :int_between(1, 0)), "B gives its field n a range with nothing in it"),
+  )
+  expect Schema([Shape("A"), shape]) fails error and "{error}" == message
+}
+
 test "a range may hold one value" {
   check: Check = each(:int_between(1, 1), :length_between(0, 0), :number_between(1.0, 1.0))
   expect Schema([Shape("A").field("n", check)]).shapes.size == 1
