@@ -145,6 +145,41 @@ pub spec fn Report.is_real_shortage(self, record: Record, shortage: Shortage, ro
     and shortage.dangling == ids.filter(id => not @records.has(id))
 }
 
+// The record and the shape that a refusal is about.
+pub spec fn Refusal.subject(self) -> (Text, Text) { (@id, @shape) }
+
+// Whether one of a refusal's shortages lists that record as refused that shape.
+pub spec fn Refusal.blames(self, subject: (Text, Text)) -> Bool {
+  any cause in @causes {
+    cause is :shortage(shortage)
+      and shortage.rule.shape == subject.1
+      and shortage.refused.has(subject.0)
+  }
+}
+
+pub spec fn has_blamed_further_down(trace: [Refusal]) -> Bool {
+  every at, refusal in trace {
+    every subject: (Text, Text) {
+      if refusal.blames(subject) {
+        any below in at + 1..trace.size { trace[below].subject() == subject }
+      }
+    }
+  }
+}
+
+// Whether each refusal but the first is blamed by one above it.
+pub spec fn has_only_blamed(trace: [Refusal]) -> Bool {
+  every at in 1..trace.size {
+    any above in 0..at { trace[above].blames(trace[at].subject()) }
+  }
+}
+
+pub spec fn has_later_rounds_first(trace: [Refusal]) -> Bool {
+  every at in 0..trace.size {
+    every above in 0..at { trace[above].round >= trace[at].round }
+  }
+}
+
 spec fn is_settled(schema: Schema, records: Map<Text, Record>, rounds: [Size?]) -> Bool {
   rounds.size == records.size * schema.shapes.size and every id, _ in records {
     every name, _ in schema.shapes { has_grounds(schema, records, rounds, id, name) }

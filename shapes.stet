@@ -10,4 +10,14 @@ import json
 import unicode
 import ./withdrawal { Need }
 
-part records, checks, schema, report, refusals, traces, meaning, laws, proofs/report, proofs/laws
+part records
+part checks
+part schema
+part report
+part refusals
+part traces
+part meaning
+part laws
+part proofs/report
+part proofs/traces
+part proofs/laws
