@@ -57,6 +57,23 @@ pub proof fn blame_never_goes_in_a_circle(
   }
 }
 
+// Wherever the blame stops, there's a bad field or too few links.
+pub proof fn blame_ends_at_a_concrete_cause(report: Report, refusal: Refusal) {
+  require report.bears_out(refusal), every subject: (Text, Text) { not refusal.blames(subject) }
+  claim report.has_concrete_cause(refusal)
+
+  if refusal.causes[0] is :shortage(shortage) {
+    ids = linked(report.records[refusal.id], shortage.rule.label)
+    if shortage.refused.first() is some(id) { prove refusal.blames((id, shortage.rule.shape)) }
+    prove shortage.refused.is_empty()
+    count_grows(
+      ids,
+      id => report.records.has(id),
+      id => report.had_shape(id, shortage.rule.shape, refusal.round),
+    )
+  }
+}
+
 // Two reports agree if they were given the same records and shapes, however those were ordered.
 pub proof fn order_never_changes_a_verdict(one: Report, other: Report, id: Str, name: Str) {
   require is_repeated_in(one, other), is_repeated_in(other, one)

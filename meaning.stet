@@ -157,6 +157,19 @@ pub spec fn Refusal.blames(self, subject: (Text, Text)) -> Bool {
   }
 }
 
+// Whether a refusal gives a cause that can be seen in the records alone, with no verdict on any of
+// them: a field that fails its rule, or too few links to records that exist.
+pub spec fn Report.has_concrete_cause(self, refusal: Refusal) -> Bool {
+  record = @records.get(refusal.id) else return false
+  any cause in refusal.causes {
+    match cause {
+      :missing_field(rule) | :bad_field(rule, _) => not passes_field(record, rule)
+      :shortage(shortage) =>
+        linked(record, shortage.rule.label).count(to => @records.has(to)) < shortage.rule.at_least
+    }
+  }
+}
+
 pub spec fn has_blamed_further_down(trace: [Refusal]) -> Bool {
   every at, refusal in trace {
     every subject: (Text, Text) {

@@ -107,6 +107,10 @@ fn Report.link_cause(self, record: Record, rule: LinkRule, round: Size) -> Cause
   if remaining.size >= rule.at_least { return none }
   refused = ids.filter(id => @records.has(id) and @is_refused_before(id, rule.shape, round))
   dangling = ids.filter(id => not @records.has(id))
+
+  // Without these two steps, the search for this proof runs close to its limit.
+  prove remaining == ids.filter(id => @had_shape(id, rule.shape, round))
+  prove refused == ids.filter(id => @records.has(id) and not @had_shape(id, rule.shape, round))
   :shortage(Shortage { rule, remaining, refused, dangling })
 }
 

@@ -18,11 +18,15 @@ pub fn Report.trace(self, id: Str, shape: Str) -> List<Refusal> fails LookupErro
   claim if succeeds { has_blamed_further_down(result) and has_only_blamed(result) }
   claim if succeeds { has_later_rounds_first(result) }
 
+  // Nobody is left with a trace that leads nowhere.
+  claim if succeeds and result.last() is some(bottom) { @has_concrete_cause(bottom) }
+
   first = @refusal(id, shape) else return []
   var trace = @gather(first)
   spec gathered = trace
   trace.sort_by(refusal => -refusal.round)
   proof sorting_puts_blame_in_order(self, gathered, trace)
+  proof blame_ends_at_a_concrete_cause(self, trace[trace.size - 1])
   trace
 }
 
