@@ -68,8 +68,13 @@ fn quoted(text: Str) -> Text {
   var safe = ""
 
   // JSON leaves some characters as they are, such as Unicode's line separator.
-  for char in json.encode(Text(text)).chars {
-    if char.is_unsafe_to_print() { safe.add("\\u{Int(char).hex(4)}") } else { safe.push_char(char) }
+  for char in json.encode(text).chars {
+    if char.is_unsafe_to_print() {
+      // An escape has just four digits, so a character above U+FFFF takes two, as it does in JSON.
+      for unit in "{char}".to_utf16() { safe.add("\\u{Int(unit).hex(4)}") }
+    } else {
+      safe.push_char(char)
+    }
   }
 
   safe

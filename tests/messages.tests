@@ -1,0 +1,112 @@
+// The wording of messages, and that no id or text from a record can pass for part of one.
+
+import json
+import shapes { Check, DuplicateRecord, LookupError, Record, Schema, Shape, Value }
+
+// Takes a message apart as a reader would. Returns its own words, with a _ for each quotation, and
+// what those quotations say.
+fn read_back(message: Str) -> (Text, List<Text>) {
+  var words = "", quotations = List<Text>(), open = "", is_escaped = false
+  for char in message.chars {
+    if open.is_empty() and char != '"' {
+      words.push_char(char)
+      continue
+    }
+
+    expect not char.is_unsafe_to_print()
+    is_end = char == '"' and not open.is_empty() and not is_escaped
+    is_escaped = char == '\\' and not is_escaped
+    open.push_char(char)
+    if is_end {
+      words.add("_")
+      quotations.push(json.decode_strict<Text>(open))
+      open.clear()
+    }
+  }
+
+  (words + open, quotations)
+}
+
+fn hostile(text: Str) -> Text {
+  text + each("", "\n", "\r", `", "`, `\`, "\u{1b}[2J", "\u{85}", "\u{2028}", "\u{202e}")
+}
+
+test "an id can't add a line to an explanation by being listed in a shortage" {
+  schema = Schema([Shape("Node").links("to", at_least: 1, to: "Node")])
+  report = schema.validate([Record("a").link("to", "b\nc").link("to", "d\ne"), Record("b\nc")])
+  expect report.explain("a", "Node") == """
+    "a" is refused as Node:
+      to needs 1 link to Node, but has none; refused: "b\\nc"; no such record: "d\\ne"
+    "b\\nc" is refused as Node:
+      to needs 1 link to Node, but has none
+    """
+}
+
+test "an explanation keeps its own words, whatever the ids and values are" (drawn: Text) {
+  text = hostile(drawn)
+  (top, good, fine) = ("top{text}", "good{text}", "fine{text}")
+  (bad, empty, gone, lost) = ("bad{text}", "empty{text}", "gone{text}", "lost{text}")
+  (value, choice) = ("value{text}", "choice{text}")
+  schema = Schema([
+    Shape("Top").links("to", at_least: 3, to: "Leaf"),
+    Shape("Leaf").field("f", :one_of([:text(choice), :int(1)])),
+  ])
+  var linking = Record(top)
+  for id in [gone, bad, good, empty, fine, lost] { linking = linking.link("to", id) }
+  report = schema.validate([
+    linking,
+    Record(good).field("f", :int(1)),
+    Record(fine).field("f", :text(choice)),
+    Record(bad).field("f", :text(value)),
+    Record(empty),
+  ])
+
+  (words, quotations) = read_back(report.explain(top, "Top"))
+  expect words == """
+    _ is refused as Top:
+      to needs 3 links to Leaf, but has at most 2; refused: _, _; no such record: _, _
+    _ is refused as Leaf:
+      f is _, but must be one of _, 1
+    _ is refused as Leaf:
+      f is missing, but must be one of _, 1
+    """
+  expect quotations == [top, bad, empty, gone, lost, bad, value, choice, empty, choice]
+  expect read_back(report.explain(good, "Leaf")) == ("_ conforms to Leaf", [good])
+}
+
+test "a failure keeps its own words, whatever the id is" (drawn: Text) {
+  id = hostile(drawn)
+  expect read_back("{DuplicateRecord { id }}") == ("two records have the id _", [id])
+  expect read_back("{LookupError.unknown_record(id)}") == ("no record has the id _", [id])
+}
+
+test "every character is quoted so that it's safe to print, and reads back" {
+  for block in 0..0x110 {
+    var text = ""
+    for code in block * 0x1000..(block + 1) * 0x1000 {
+      if Char.of(u32(code)) is some(char) { text.push_char(char) }
+    }
+
+    is_read_back = read_back("{Value.text(text)}") == ("_", [text])
+    expect is_read_back
+  }
+}
+
+// This one stands for a stray byte in a file's name. As \u10fe80, it would read as U+10FE and "80".
+expect "{Value.text("\u{10fe80}")}" == `"\udbff\ude80"`
+
+test "each check says what a value must be" {
+  (check, words) = each(
+    (Check.anything, "present"),
+    (Check.text, "text"),
+    (Check.not_blank, "text that isn't blank"),
+    (Check.int, "an integer"),
+    (Check.int_between(-1, 2), "an integer from -1 to 2"),
+    (Check.number, "a number"),
+    (Check.bool, "true or false"),
+    (Check.one_of([]), "one of an empty list"),
+  )
+  expect "{check}" == words
+}
+
+expect "{LookupError.unknown_shape("Club")}" == "no shape is named Club"
