@@ -32,6 +32,7 @@ LookupError is Shown {
 
 // Judges every record against every shape.
 pub fn Schema.validate(self, take records: List<Record>) -> Report fails DuplicateRecord {
+  claim terminates
   claim fails == has_repeated_id(old records)
   claim if succeeds {
     identical(result.schema, self) and is_index_of(result.records, old records)

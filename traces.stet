@@ -69,6 +69,9 @@ fn Report.gather(self, take first: Refusal) -> List<Refusal> {
 
 // Returns the trace in words, or a line that says that the record has the shape.
 pub fn Report.explain(self, id: Str, shape: Str) -> Text fails LookupError {
+  claim terminates
+  claim fails == not (@records.has(id) and @schema.shapes.has(shape))
+
   trace = @trace(id, shape)
   if trace.is_empty() { return "{quoted(id)} conforms to {shape}" }
   trace.map(refusal => "{refusal}").join("\n")
