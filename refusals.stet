@@ -45,6 +45,7 @@ pub fn Report.refusals_of(self, id: Str) -> List<Refusal> fails LookupError {
 }
 
 fn Report.find_refusal(self, id: Str, shape: Str) -> Refusal? {
+  proved require @records.has(id) and @schema.shapes.has(shape)
   claim (result is none) == @has_shape(id, shape)
   claim if result is some(found) {
     found.id == id and found.shape == shape and @bears_out(found) and @is_complete(found)

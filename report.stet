@@ -44,6 +44,7 @@ pub fn Schema.validate(self, take records: List<Record>) -> Report fails Duplica
 }
 
 pub fn Report.conforms(self, id: Str, shape: Str) -> Bool fails LookupError {
+  claim never panics
   claim fails == not (@records.has(id) and @schema.shapes.has(shape))
   claim if succeeds { result == @has_shape(id, shape) }
 
@@ -53,6 +54,7 @@ pub fn Report.conforms(self, id: Str, shape: Str) -> Bool fails LookupError {
 
 // Returns the names of the shapes that a record has, in the schema's order.
 pub fn Report.shapes_of(self, id: Str) -> List<Text> fails LookupError {
+  claim never panics
   claim fails == not @records.has(id)
   claim if succeeds {
     every shape: Text { result.has(shape) == @has_shape(id, shape) }
@@ -68,6 +70,7 @@ pub fn Report.shapes_of(self, id: Str) -> List<Text> fails LookupError {
 
 // Returns the ids of the records that have a shape, in the order they were given.
 pub fn Report.records_of(self, shape: Str) -> List<Text> fails LookupError {
+  claim never panics
   claim fails == not @schema.shapes.has(shape)
   claim if succeeds {
     every id: Text { result.has(id) == @has_shape(id, shape) }

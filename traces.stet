@@ -54,6 +54,8 @@ fn Report.gather(self, take first: Refusal) -> List<Refusal> {
       proof blamed_was_refused_earlier(self, current, cited)
       spec before = found
       if seen.add(cited) {
+        // This rules out the panic below.
+        prove not @has_shape(cited.0, cited.1)
         next = @find_refusal(cited.0, cited.1) else panic("a shortage cites only refusals")
         proof gathering_goes_on(self, before, at, next)
         found.push(next)
