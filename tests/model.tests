@@ -104,6 +104,22 @@ test "the verdicts are the model's, in whatever order either one works" (seed: u
   }
 }
 
+// The claims would let a refusal wait for a later round, and so give a longer story than it needs.
+test "each refusal comes in the first round that could make it" (seed: u32) {
+  world = draw_world(seed)
+  report = world.validate(seed)
+  var assumed = world.pairs()
+  for round in 0..world.pairs().size {
+    kept = assumed.filter(pair => world.holds(pair, assumed))
+    for (node, kind) in assumed {
+      expect (report.refusal("r{node}", "S{kind}")?.round == round) != kept.has((node, kind))
+    }
+
+    if kept == assumed { break }
+    assumed = kept
+  }
+}
+
 // The order of a refusal's causes and ids follows the input's, so this sorts it away.
 fn sorted_words(report: Report, id: Str, shape: Str) -> List<Text> {
   report.explain(id, shape)
