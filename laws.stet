@@ -65,7 +65,6 @@ pub proof fn blame_ends_at_a_concrete_cause(report: Report, refusal: Refusal) {
   if refusal.causes[0] is :shortage(shortage) {
     ids = linked(report.records[refusal.id], shortage.rule.label)
     if shortage.refused.first() is some(id) { prove refusal.blames((id, shortage.rule.shape)) }
-    prove shortage.refused.is_empty()
     count_grows(
       ids,
       id => report.records.has(id),

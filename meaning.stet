@@ -119,14 +119,21 @@ pub spec fn Report.is_real_cause(
   cause: Cause,
   round: Int,
 ) -> Bool {
+  if cause is :shortage(shortage) {
+    shape.link_rules.has(shortage.rule) and @is_real_shortage(record, shortage, round)
+  } else {
+    is_real_field_cause(record, shape, cause)
+  }
+}
+
+pub spec fn is_real_field_cause(record: Record, shape: Shape, cause: Cause) -> Bool {
   match cause {
     :missing_field(rule) =>
       has_field_rule(shape, rule) and not rule.is_optional and not record.fields.has(rule.name)
     :bad_field(rule, value) => has_field_rule(shape, rule)
       and identical(record.fields.get(rule.name), some(value))
       and not passes_field(record, rule)
-    :shortage(shortage) =>
-      shape.link_rules.has(shortage.rule) and @is_real_shortage(record, shortage, round)
+    :shortage(_) => false
   }
 }
 

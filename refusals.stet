@@ -54,25 +54,26 @@ fn Report.find_refusal(self, id: Str, shape: Str) -> Refusal? {
   round = try @round_of(id, shape)
   record = @records[id]
   rules = @schema.shapes[shape]
-  field_causes = rules.field_rules.filter_map(rule => field_cause(record, rule))
-  link_causes = rules.link_rules.filter_map(rule => @link_cause(record, rule, round))
-  prove passes_fields(record, rules) or field_causes.size > 0
-  prove every rule in rules.link_rules {
-    linked(record, rule.label).count(to => @had_shape(to, rule.shape, round)) >= rule.at_least
-      or link_causes.size > 0
-  }
+  proof refused_broke_a_rule(self, id, shape, round)
+  causes = field_causes(record, rules) + @link_causes(record, rules, round)
+  Refusal { id, shape, round, causes }
+}
 
-  prove every cause in field_causes { @is_real_cause(record, rules, cause, round) }
-  prove every cause in link_causes { @is_real_cause(record, rules, cause, round) }
-  prove are_about_fields(
-    field_causes,
-    rules.field_rules.filter(rule => not passes_field(record, rule)),
-  )
-  prove are_about_links(
-    link_causes,
-    rules.link_rules.filter(rule => @was_short(record, rule, round)),
-  )
-  Refusal { id, shape, round, causes: field_causes + link_causes }
+fn field_causes(record: Record, shape: Shape) -> List<Cause> {
+  claim result.is_empty() == passes_fields(record, shape)
+  claim every cause in result { is_real_field_cause(record, shape, cause) }
+  claim are_about_fields(result, shape.field_rules.filter(rule => not passes_field(record, rule)))
+
+  shape.field_rules.filter_map(rule => field_cause(record, rule))
+}
+
+fn Report.link_causes(self, record: Record, shape: Shape, round: Size) -> List<Cause> {
+  proved require every rule in shape.link_rules { @schema.shapes.has(rule.shape) }
+  claim result.is_empty() == every rule in shape.link_rules { not @was_short(record, rule, round) }
+  claim every cause in result { @is_real_cause(record, shape, cause, round) }
+  claim are_about_links(result, shape.link_rules.filter(rule => @was_short(record, rule, round)))
+
+  shape.link_rules.filter_map(rule => @link_cause(record, rule, round))
 }
 
 fn field_cause(record: Record, rule: FieldRule) -> Cause? {

@@ -93,11 +93,6 @@ pub fn Schema.new(shapes: [Shape]) -> Schema fails SchemaError {
   }
 
   for shape in shapes { check_rules(shape, by_name) }
-  prove every name, _ in by_name {
-    any target in shapes { target.name == name }
-  }
-
-  prove every shape in shapes { identical(by_name.get(shape.name), some(shape)) }
   Schema { shapes: by_name }
 }
 

@@ -35,6 +35,7 @@ pub fn settle(is_flawed: [Bool], needs: [Need]) -> List<Size?> {
   var support = needs.map(need => need.targets.size)
   var failing = failing_at_once(is_flawed, needs), round = 0
   while not failing.is_empty() {
+    // A need's support is the number of its targets that are still assumed.
     invariant every at, need in needs { support[at] == standing(rounds, need) }
     invariant every candidate in failing {
       candidate < rounds.size and (is_flawed[candidate] or is_short(needs, support, candidate))
@@ -48,11 +49,12 @@ pub fn settle(is_flawed: [Bool], needs: [Need]) -> List<Size?> {
       if support[at] < need.at_least { rounds[need.owner] is not none or failing.has(need.owner) }
     }
 
-    // Every withdrawal so far is from an earlier round, and has its cause.
+    // Every withdrawal so far is from an earlier round.
     invariant every entry in rounds {
       if entry is some(earlier) { earlier < round }
     }
 
+    // Each of them has its cause.
     invariant all_have_causes(is_flawed, needs, rounds)
     decreases rounds.count(entry => entry is none) + Int(not failing.is_empty())
 

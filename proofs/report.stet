@@ -138,3 +138,14 @@ proof fn grounds_carry_over(
     counts_carry_over(schema, records, rounds, linked(record, rule.label), rule.shape, round)
   }
 }
+
+proof fn refused_broke_a_rule(report: Report, id: Str, name: Str, round: Int) {
+  require report.had_shape(id, name, round), not report.had_shape(id, name, round + 1)
+  claim not passes_fields(report.records[id], report.schema.shapes[name])
+    or any rule in report.schema.shapes[name].link_rules {
+      report.was_short(report.records[id], rule, round)
+    }
+
+  // Every report has grounds for each of its verdicts.
+  prove has_grounds(report.schema, report.records, report.rounds, id, name)
+}

@@ -71,29 +71,10 @@ proof fn gathering_goes_on(report: Report, found: [Refusal], at: Int, next: Refu
   one_round_each(report, found[0], next)
 }
 
-proof fn numbers_differ(report: Report, one: Refusal, other: Refusal) {
-  require report.is_faithful(one), report.is_faithful(other)
-
-  spec number = number_of(report.schema, report.records, one.id, one.shape)
-  claim 0 <= number < report.rounds.size
-  claim if number == number_of(report.schema, report.records, other.id, other.shape) {
-    one.subject() == other.subject()
-  }
-}
-
 // Each refusal is of a different candidate, so the search runs out of them.
 proof fn gathered_are_few(report: Report, found: [Refusal]) {
   require report.is_gathered(found)
   claim found.size <= report.rounds.size
-
-  prove every one in found {
-    every other in found {
-      0 <= report.number(one) < report.rounds.size
-        and (report.number(one) != report.number(other) or one.subject() == other.subject())
-    }
-  } by {
-    numbers_differ(report, one, other)
-  }
 
   pigeonhole_in_range(found, refusal => report.number(refusal), 0, report.rounds.size)
 }
@@ -111,19 +92,11 @@ proof fn sorting_puts_blame_in_order(report: Report, found: [Refusal], trace: [R
   claim has_blamed_further_down(trace)
   claim has_only_blamed(trace)
 
-  permutation_distinct(trace, found, refusal => refusal.subject())
-  prove every refusal in trace { report.is_faithful(refusal) }
   prove every one in trace {
     every other in trace {
       if one.blames(other.subject()) { other.round < one.round }
     }
   } by {
     blame_goes_to_earlier_rounds(report, one, other)
-  }
-
-  prove identical(trace[0], found[0])
-  prove is_closed(trace)
-  prove every at in 1..trace.size {
-    any other in trace { other.blames(trace[at].subject()) }
   }
 }
