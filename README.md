@@ -68,18 +68,35 @@ Each fails on an unknown id or shape. A `Refusal` has the `round` in which the a
 Time and memory grow in step with the number of records times the size of the schema, plus the links that those rules count. The length of a chain doesn't matter. In test/large.stet, a ring of a million records is validated in under a second. A million records with five links each take about 5 seconds against twenty shapes, in 2 GB that includes the records.
 
 ## What's proved
-These hold for all records and shapes, in every call that returns. laws.stet states the laws, in terms that meaning.stet defines.
+These hold for all records and shapes, in every call that returns. The claims are at the top of each function and in laws.stet, in terms that meaning.stet defines.
+
+**What you give it**
+- Each method that builds a record or a shape does just what it says. So `optional_field` makes an optional rule, and a second rule for a field is kept beside the first.
+- Each check accepts just the values in the table above, apart from two cases that are only tested.
+- `Schema(…)` fails exactly when it has one of the three slips above, and `validate` exactly when an id is repeated. Otherwise they keep all that they were given, in order.
+
+**Verdicts**
 - A record that is given a shape passes its field rules, and has enough links to records that were given the shapes it asks for.
 - Any group of records that would meet their shapes given each other is accepted. So a sound cycle conforms.
 - The order of records, fields, links, shapes and rules never changes a verdict.
-- `conforms`, `shapes_of` and `records_of` give exactly those verdicts, and `validate` fails exactly when an id is repeated.
-- `refusal` returns one exactly when the record lacks the shape. It has at least one cause, and each cause is a rule of that shape which the record really breaks.
-- A refusal blames only records that were refused in earlier rounds, so blame never goes in a circle.
-- The rounds of withdrawal come to an end.
+- `conforms`, `shapes_of` and `records_of` give exactly those verdicts, and never panic. Shapes are listed in the schema's order, and records in the order they were given.
+
+**Refusals**
+- `refusal` returns one exactly when the record lacks the shape, and `refusals_of` has one for each shape that it lacks, in the schema's order.
+- A refusal has at least one cause, and each is a rule of that shape which the record really breaks. It lists every rule that was broken in its round, with fields first.
+- A refusal blames only records that were refused in earlier rounds, so blame never goes in a circle. One that blames no one has a missing or bad field, or too few links to records that exist.
+- `trace` is empty exactly when the record has the shape. Otherwise it begins with the refusal that was asked for, and has every refusal that it cites, each once and further down, and no others. The last has a missing or bad field, or too few links to records that exist.
+
+Each question to a report fails exactly when its id or shape is unknown. `validate`, `trace` and `explain` always come to an end, however long the chains and cycles are.
+
+### Where the proofs stop
+- They take a custom check's answer as given. One that panics or never returns does the same to `validate`, and to the calls that work out refusals.
+- Only the three calls named above are proved never to panic. Elsewhere a few indexes, lookups and sums are checked at run time, and would panic on a bug in the package.
+- They rely on what Stet's own libraries claim, and don't cover running out of memory.
 
 ## What's only tested
-- Which values each check accepts. The proofs take a check's answer as given, and a custom check that panics or never returns does the same to `validate`.
-- `refusals_of`, `trace`, `explain` and the wording of messages, and that a refusal lists every rule that was broken in its round. On generated records, each trace is replayed step by step against a plain model, which also checks the verdicts.
-- The methods that build records and shapes, which schemas are refused, and speed.
-
-Some indexes and lookups are checked at run time, and would panic on a bug in the package.
+- Which text `:not_blank` accepts, and which integers `:number_between` accepts. Each is compared with a plain version.
+- The words of `explain` and of other messages, and that no id or text value can add a line to one. Generated ids, and every Unicode character, are read back from their quotes.
+- Which error a failure gives, and what it names.
+- That a refusal comes in the first round that could make it, and that the order of the input doesn't change what an explanation says. Both are tested on generated records, where a plain model also checks the verdicts and replays each trace.
+- Speed. test/large.stet runs a million records through the slowest layouts.
