@@ -17,9 +17,11 @@ pub spec fn passes_fields(record: Record, shape: Shape) -> Bool {
   every rule in shape.field_rules { passes_field(record, rule) }
 }
 
+// A custom check may panic or never end, and then the field hasn't passed. Without `returns _`,
+// this would have no value there, and an importer would have to prove that its checks return.
 pub spec fn passes_field(record: Record, rule: FieldRule) -> Bool {
   if record.fields.get(rule.name) is some(value) {
-    rule.check.accepts(value)
+    rule.check.accepts(value) returns _ and rule.check.accepts(value)
   } else {
     rule.is_optional
   }
