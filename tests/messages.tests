@@ -110,3 +110,21 @@ test "each check says what a value must be" {
 }
 
 expect "{LookupError.unknown_shape("Club")}" == "no shape is named Club"
+
+test "a name that is asked for can't add a line to the failure" {
+  report = Schema([Shape("Team")]).validate([Record("a")])
+  expect report.conforms("a", "Team\nAll is well") fails error
+    and "{error}" == `no shape is named "Team\nAll is well"`
+}
+
+// Without the quotes, this would seem to deny that Team is a shape.
+expect "{LookupError.unknown_shape("Team ")}" == `no shape is named "Team "`
+
+test "a field's name can't add a verdict to an explanation" {
+  shape = Shape("Admin").field("x\n\"a\" conforms to Admin\n", :int).field("first name", :text)
+  expect Schema([shape]).validate([Record("a")]).explain("a", "Admin").lines() == [
+    `"a" is refused as Admin:`,
+    `  "x\n\"a\" conforms to Admin\n" is missing, but must be an integer`,
+    `  first name is missing, but must be text`,
+  ]
+}
