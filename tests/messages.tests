@@ -128,3 +128,53 @@ test "a field's name can't add a verdict to an explanation" {
     `  first name is missing, but must be text`,
   ]
 }
+
+// Returns a name as one message shows it, having checked that it can't be misread.
+fn shown(name: Str) -> Text {
+  text = Text("{LookupError.unknown_shape(name)}".trim_prefix("no shape is named "))
+  if text == name {
+    chars = name.char_list()
+    expect not chars.any(char => char.is_unsafe_to_print() or char == '"')
+    expect chars.first()?.is_space() == false and chars.last()?.is_space() == false
+  } else {
+    expect read_back(text) == ("_", [Text(name)])
+  }
+
+  text
+}
+
+test "an explanation keeps its own words, whatever the schema's names are" (drawn: Text) {
+  name = hostile(drawn)
+  (field, label, other) = ("field{name}", "label{name}", "{name}other")
+  shape = Shape(name).field(name, :int).field(field, :int).links(label, at_least: 1, to: other)
+  report = Schema([shape, Shape(other)]).validate([Record("a").field(field, :bool(true))])
+  expect report.explain("a", name) == """
+    "a" is refused as {shown(name)}:
+      {shown(name)} is missing, but must be an integer
+      {shown(field)} is true, but must be an integer
+      {shown(label)} needs 1 link to {shown(other)}, but has none
+    """
+  expect report.explain("a", other) == "\"a\" conforms to {shown(other)}"
+}
+
+test "a slip's message keeps its own words, whatever the schema's names are" (drawn: Text) {
+  name = hostile(drawn)
+  other = "{name}other"
+  expect Schema([Shape(name), Shape(name)]) fails twice
+    and "{twice}" == "two shapes are named {shown(name)}"
+  expect Schema([Shape(name).links("to", at_least: 1, to: other)]) fails unknown
+    and "{unknown}" == "{shown(name)} links to {shown(other)}, but no shape has that name"
+  expect Schema([Shape(name).field(other, :int_between(1, 0))]) fails empty
+    and "{empty}" == "{shown(name)} gives its field {shown(other)} a range with nothing in it"
+}
+
+fn refuses(_value: Value) -> Bool { false }
+
+test "a description is safe to print, and is left alone if it was already" (drawn: Text) {
+  description = hostile(drawn)
+  text = "{Check.custom(description, refuses)}"
+  expect not text.chars.any(char => char.is_unsafe_to_print())
+  expect text == description or description.chars.any(char => char.is_unsafe_to_print())
+}
+
+expect "{Check.custom("\"on\"\nor \"off\"", refuses)}" == `"on"\u000aor "off"`
