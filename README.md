@@ -96,7 +96,7 @@ Each question to a report fails exactly when its id or shape is unknown. `valida
 
 ## What's only tested
 - Which text `:not_blank` accepts, and which integers `:number_between` accepts. Each is compared with a plain version.
-- The words of `explain` and of other messages, and that no id or text value can add a line to one. Generated ids, and every Unicode character, are read back from their quotes.
+- The words of `explain` and of other messages, and that no id, text value, name or description can add a line to one. Generated ids and names, and every Unicode character, are read back from their quotes.
 - Which error a failure gives, and what it names.
 - That a refusal comes in the first round that could make it, and that the order of the input doesn't change what an explanation says. Both are tested on generated records, where a plain model also checks the verdicts and replays each trace.
 - Speed. test/large.stet runs a million records through the slowest layouts.

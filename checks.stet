@@ -67,7 +67,7 @@ Check is Shown {
       :one_of([]) => "one of an empty list"
       :one_of([only]) => "{only}"
       :one_of(choices) => "one of {choices.map(choice => "{choice}").join(", ")}"
-      :custom(description, _) => description
+      :custom(description, _) => escaped(description)
     }
   }
 }

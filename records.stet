@@ -62,20 +62,3 @@ pub fn Record.linked_ids(self, label: Str) -> List<Text> {
 
   if @links.get(label) is some(ids) { ids.keys() } else { [] }
 }
-
-// Ids and values come from outside, so a message escapes them, and they can't add lines to it.
-fn quoted(text: Str) -> Text {
-  var safe = ""
-
-  // JSON leaves some characters as they are, such as Unicode's line separator.
-  for char in json.encode(text).chars {
-    if char.is_unsafe_to_print() {
-      // An escape has just four digits, so a character above U+FFFF takes two, as it does in JSON.
-      for unit in "{char}".to_utf16() { safe.add("\\u{Int(unit).hex(4)}") }
-    } else {
-      safe.push_char(char)
-    }
-  }
-
-  safe
-}

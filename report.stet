@@ -25,7 +25,7 @@ LookupError is Shown {
   fn text(self) -> Text {
     match self {
       :unknown_record(id) => "no record has the id {quoted(id)}"
-      :unknown_shape(name) => "no shape is named {name}"
+      :unknown_shape(name) => "no shape is named {named(name)}"
     }
   }
 }

@@ -57,9 +57,11 @@ pub type SchemaError =
 SchemaError is Shown {
   fn text(self) -> Text {
     match self {
-      :duplicate_shape(name) => "two shapes are named {name}"
-      :unknown_target(name, rule) => "{name} links to {rule.shape}, but no shape has that name"
-      :empty_range(name, field) => "{name} gives its field {field} a range with nothing in it"
+      :duplicate_shape(name) => "two shapes are named {named(name)}"
+      :unknown_target(name, rule) =>
+        "{named(name)} links to {named(rule.shape)}, but no shape has that name"
+      :empty_range(name, field) =>
+        "{named(name)} gives its field {named(field)} a range with nothing in it"
     }
   }
 }

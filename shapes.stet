@@ -16,6 +16,7 @@ part schema
 part report
 part refusals
 part traces
+part quoting
 part meaning
 part laws
 part proofs/report

@@ -75,7 +75,7 @@ pub fn Report.explain(self, id: Str, shape: Str) -> Text fails LookupError {
   claim fails == not (@records.has(id) and @schema.shapes.has(shape))
 
   trace = @trace(id, shape)
-  if trace.is_empty() { return "{quoted(id)} conforms to {shape}" }
+  if trace.is_empty() { return "{quoted(id)} conforms to {named(shape)}" }
   trace.map(refusal => "{refusal}").join("\n")
 }
 
@@ -91,7 +91,7 @@ fn Refusal.cited(self) -> List<(Text, Text)> {
 
 Refusal is Shown {
   fn text(self) -> Text {
-    var text = "{quoted(@id)} is refused as {@shape}:"
+    var text = "{quoted(@id)} is refused as {named(@shape)}:"
     for cause in @causes { text.add("\n  {cause}") }
     text
   }
@@ -100,8 +100,8 @@ Refusal is Shown {
 Cause is Shown {
   fn text(self) -> Text {
     match self {
-      :missing_field(rule) => "{rule.name} is missing, but must be {rule.check}"
-      :bad_field(rule, value) => "{rule.name} is {value}, but must be {rule.check}"
+      :missing_field(rule) => "{named(rule.name)} is missing, but must be {rule.check}"
+      :bad_field(rule, value) => "{named(rule.name)} is {value}, but must be {rule.check}"
       :shortage(shortage) => "{shortage}"
     }
   }
@@ -110,7 +110,7 @@ Cause is Shown {
 Shortage is Shown {
   fn text(self) -> Text {
     needed = @rule.at_least.with_noun("link", "links")
-    var text = "{@rule.label} needs {needed} to {@rule.shape}, but has "
+    var text = "{named(@rule.label)} needs {needed} to {named(@rule.shape)}, but has "
 
     // Those that remain may have been refused since, so their number is only a limit.
     text.add(if @remaining.is_empty() { "none" } else { "at most {@remaining.size.with_commas()}" })

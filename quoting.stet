@@ -1,0 +1,32 @@
+// How a message shows what it was given. Any of it may come from outside, so none of it can add a
+// line to the message.
+
+part of shapes
+
+// Shows an id or a text value as a JSON string.
+fn quoted(text: Str) -> Text {
+  // JSON leaves some characters as they are, such as Unicode's line separator.
+  escaped(json.encode(text))
+}
+
+// Shows the name of a shape, a field or a label, in quotes only if it could be misread without.
+fn named(name: Str) -> Text {
+  is_plain = not name.is_empty()
+    and unicode.trim(name) == name
+    and not name.chars.any(char => char == '"' or char.is_unsafe_to_print())
+  if is_plain { name } else { quoted(name) }
+}
+
+fn escaped(text: Str) -> Text {
+  var safe = ""
+  for char in text.chars {
+    if char.is_unsafe_to_print() {
+      // An escape has just four digits, so a character above U+FFFF takes two, as it does in JSON.
+      for unit in "{char}".to_utf16() { safe.add("\\u{Int(unit).hex(4)}") }
+    } else {
+      safe.push_char(char)
+    }
+  }
+
+  safe
+}
