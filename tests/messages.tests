@@ -178,3 +178,12 @@ test "a description is safe to print, and is left alone if it was already" (draw
 }
 
 expect "{Check.custom("\"on\"\nor \"off\"", refuses)}" == `"on"\u000aor "off"`
+
+test "a refused integer doesn't seem to be inside its range" {
+  shape = Shape("File").field("size", :number_between(0.0, F64(1 << 60)))
+  report = Schema([shape]).validate([Record("a").field("size", :int((1 << 60) + 1))])
+  expect report.explain("a", "File") == """
+    "a" is refused as File:
+      size is 1152921504606846977, but must be a number from 0 to 1152921504606846976
+    """
+}
