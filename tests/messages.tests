@@ -1,5 +1,6 @@
 // The wording of messages, and that no id or text from a record can pass for part of one.
 
+import decimal { Unbounded }
 import json
 import shapes { Check, DuplicateRecord, LookupError, Record, Schema, Shape, Value }
 
@@ -186,4 +187,28 @@ test "a refused integer doesn't seem to be inside its range" {
     "a" is refused as File:
       size is 1152921504606846977, but must be a number from 0 to 1152921504606846976
     """
+}
+
+// Compares a number in a message with an integer, exactly, as a reader would.
+fn compare_printed(printed: Str, number: Int) -> Int {
+  exact = Unbounded.read(printed) else panic("a finite number prints as digits")
+  exact.compare(Unbounded.of_int(number))
+}
+
+test "an integer is in a range just when the printed numbers say so" (drawn: Int) {
+  for shift in 0..64 {
+    // Most drawn numbers are small, and this makes one of every size from each.
+    near = (drawn ^ Int.max_value()) >> shift
+    for bound in [F64(near), F64(near) + 0.1] {
+      (below, above) = (Check.number_between(-1e30, bound), Check.number_between(bound, 1e30))
+      high = Text("{below}".trim_prefix("a number from -1e+30 to "))
+      low = Text("{above}".trim_prefix("a number from ").trim_suffix(" to 1e+30"))
+      edge = bound.to_int() else near
+      for number in [-1, 0, 1].filter_map(step => edge.checked_add(step)) + [near] {
+        expect below.accepts(:int(number)) == (compare_printed(high, number) >= 0)
+        expect above.accepts(:int(number)) == (compare_printed(low, number) <= 0)
+        expect compare_printed("{Value.float(bound)}", number) == compare_printed(low, number)
+      }
+    }
+  }
 }
