@@ -62,7 +62,7 @@ Check is Shown {
       :int => "an integer"
       :int_between(low, high) => "an integer from {low} to {high}"
       :number => "a number"
-      :number_between(low, high) => "a number from {low} to {high}"
+      :number_between(low, high) => "a number from {float_text(low)} to {float_text(high)}"
       :bool => "true or false"
       :one_of([]) => "one of an empty list"
       :one_of([only]) => "{only}"

@@ -10,12 +10,21 @@ Value is Shown {
       :text(text) => quoted(text)
       :int(number) => "{number}"
       // Without its point, a whole float would look like the integer that it isn't.
-      :float(number) if "{number}".trim_prefix("-").bytes.all(byte => byte.is_digit()) =>
-        "{number}.0"
-      :float(number) => "{number}"
+      :float(number) if prints_as_integer(number) => "{float_text(number)}.0"
+      :float(number) => float_text(number)
       :bool(flag) => "{flag}"
     }
   }
+}
+
+// A large float usually prints with its last digits rounded, which could put it on the wrong side
+// of an integer in the same message.
+fn float_text(number: F64) -> Text {
+  if prints_as_integer(number) { number.to_fixed(0) } else { "{number}" }
+}
+
+fn prints_as_integer(number: F64) -> Bool {
+  "{number}".trim_prefix("-").bytes.all(byte => byte.is_digit())
 }
 
 // Under each label, links has the ids of the records that this one links to. They're a set, so
