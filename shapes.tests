@@ -32,6 +32,14 @@ test "any of the choices is accepted, and nothing else" {
   expect not choices.any(value => Check.one_of([]).accepts(value))
 }
 
+test "a NaN is accepted where it's one of the choices, and the two zeros are one value" {
+  unknown = Value.float(each(nan, -nan))
+  expect Check.one_of([:float(0.0), :float(nan)]).accepts(unknown)
+  expect not Check.one_of([:float(0.0), :text("NaN")]).accepts(unknown)
+  expect not Check.one_of([unknown]).accepts(:float(0.0))
+  expect Check.one_of([:float(0.0)]).accepts(:float(-0.0))
+}
+
 test "text is blank just when all of it is whitespace" (text: Text) {
   padding = each("", " \n", "\u{2003}")
   is_blank = text.chars.all(char => char.is_space())
