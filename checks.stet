@@ -25,6 +25,11 @@ pub fn Check.accepts(self, value: Value) -> Bool {
     :bool(flag) => result == @admits_bool(flag)
   }
 
+  // Nobody is refused for giving the very value that was asked for.
+  claim if self is :one_of(choices) and any choice in choices { identical(choice, value) } {
+    result
+  }
+
   match self {
     :anything => true
     :text => value is :text(_)
