@@ -23,6 +23,7 @@ SPEC.md leaves these open. Each has the answer that the package gives today.
 - Shapes are listed in the schema's order, and records and links in the order they were given. A refusal's field causes come before its shortages.
 - The order of the input may change the order of an explanation's parts, but not what they say.
 - `:number` accepts an infinite float, and `:int` refuses a whole float such as 3.0.
+- To `:one_of`, every NaN is one value, and so are 0.0 and -0.0.
 - A message puts ids and text values in quotes, and escapes control characters and line breaks in them, so that each reads back as a JSON string.
 - A name or a label is quoted in that way only if it's empty, begins or ends with whitespace, or has a double quote, a control character or a line break. A custom check's description is never quoted, but its control characters and line breaks are escaped.
 - A shortage's message says "at most", since the links that remained may have been refused later.

@@ -40,7 +40,7 @@ pub fn Check.accepts(self, value: Value) -> Bool {
     :number => is_between(value, -F64.infinity(), F64.infinity())
     :number_between(low, high) => is_between(value, low, high)
     :bool => value is :bool(_)
-    :one_of(choices) => choices.has(value)
+    :one_of(choices) => choices.any(choice => is_same_value(choice, value))
     :custom(_, passes) => passes(value)
   }
 }
@@ -75,6 +75,11 @@ Check is Shown {
       :custom(description, _) => escaped(description)
     }
   }
+}
+
+// To ==, a NaN isn't even the same as itself.
+fn is_same_value(one: Value, other: Value) -> Bool {
+  one == other or (one is :float(a) and other is :float(b) and a.is_nan() and b.is_nan())
 }
 
 fn is_between(value: Value, low: F64, high: F64) -> Bool {

@@ -54,7 +54,9 @@ spec fn Check.admits_float(self, number: F64) -> Bool {
     :anything => true
     :number => not number.is_nan()
     :number_between(low, high) => low <= number <= high
-    :one_of(choices) => any choice in choices { choice is :float(other) and other == number }
+    :one_of(choices) => any choice in choices {
+      choice is :float(other) and if number.is_nan() { other.is_nan() } else { other == number }
+    }
     :custom(_, passes) => passes(:float(number))
     else => false
   }
