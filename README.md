@@ -73,7 +73,7 @@ These hold for all records and shapes, in every call that returns. The claims ar
 **What you give it**
 - Each method that builds a record or a shape does just what it says. So `optional_field` makes an optional rule, and a second rule for a field is kept beside the first.
 - Each check accepts just the values in the table above, apart from two cases that are only tested.
-- `Schema(…)` fails exactly when it has one of the three slips above, and `validate` exactly when an id is repeated. Otherwise they keep all that they were given, in order.
+- `Schema(…)` fails exactly when it has one of the three slips above, and `validate` exactly when an id is repeated. The error names a slip that's really there, or an id that's really repeated. Otherwise they keep all that they were given, in order.
 
 **Verdicts**
 - A record that is given a shape passes its field rules, and has enough links to records that were given the shapes it asks for.
@@ -87,7 +87,7 @@ These hold for all records and shapes, in every call that returns. The claims ar
 - A refusal blames only records that were refused in earlier rounds, so blame never goes in a circle. One that blames no one has a missing or bad field, or too few links to records that exist.
 - `trace` is empty exactly when the record has the shape. Otherwise it begins with the refusal that was asked for, and has every refusal that it cites, each once and further down, and no others. The last has a missing or bad field, or too few links to records that exist.
 
-Each question to a report fails exactly when its id or shape is unknown. `validate`, `trace` and `explain` always come to an end, however long the chains and cycles are.
+Each question to a report fails exactly when its id or shape is unknown, and its error names one that is. `validate`, `trace` and `explain` always come to an end, however long the chains and cycles are.
 
 ### Where the proofs stop
 - They take a custom check's answer as given. One that panics or never returns does the same to `validate`, and to the calls that work out refusals.
@@ -97,6 +97,5 @@ Each question to a report fails exactly when its id or shape is unknown. `valida
 ## What's only tested
 - Which text `:not_blank` accepts, and which integers `:number_between` accepts. Each is compared with a plain version.
 - The words of `explain` and of other messages, and that no id, text value, name or description can add a line to one. Generated ids and names, and every Unicode character, are read back from their quotes.
-- Which error a failure gives, and what it names.
 - That a refusal comes in the first round that could make it, and that the order of the input doesn't change what an explanation says. Both are tested on generated records, where a plain model also checks the verdicts and replays each trace.
 - Speed. test/large.stet runs a million records through the slowest layouts.

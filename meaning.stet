@@ -253,6 +253,22 @@ pub spec fn is_well_formed(shapes: [Shape]) -> Bool {
   }
 }
 
+// Whether the shapes really have the slip that an error reports.
+pub spec fn has_slip(shapes: [Shape], error: SchemaError) -> Bool {
+  any at, shape in shapes {
+    match error {
+      :duplicate_shape(name) => shape.name == name
+        and any earlier in 0..at { shapes[earlier].name == name }
+      :unknown_target(name, rule) => shape.name == name
+        and shape.link_rules.has(rule)
+        and every target in shapes { target.name != rule.shape }
+      :empty_range(name, field) => shape.name == name and any rule in shape.field_rules {
+        rule.name == field and not has_ordered_bounds(rule.check)
+      }
+    }
+  }
+}
+
 spec fn has_ordered_bounds(check: Check) -> Bool {
   match check {
     :length_between(low, high) => low <= high
@@ -265,6 +281,20 @@ spec fn has_ordered_bounds(check: Check) -> Bool {
 pub spec fn has_repeated_id(records: [Record]) -> Bool {
   any later in 0..records.size {
     any earlier in 0..later { records[earlier].id == records[later].id }
+  }
+}
+
+pub spec fn is_repeated(records: [Record], id: Str) -> Bool {
+  any at, record in records {
+    record.id == id and any earlier in 0..at { records[earlier].id == id }
+  }
+}
+
+// Whether an error names the id or the shape that was asked about, and the report lacks that one.
+pub spec fn Report.is_unknown(self, error: LookupError, id: Str, shape: Str) -> Bool {
+  match error {
+    :unknown_record(missing) => missing == id and not @records.has(id)
+    :unknown_shape(missing) => missing == shape and not @schema.shapes.has(shape)
   }
 }
 

@@ -20,6 +20,7 @@ pub data Shortage {
 // Returns why a record doesn't have a shape, or none if it does.
 pub fn Report.refusal(self, id: Str, shape: Str) -> Refusal? fails LookupError {
   claim fails == not (@records.has(id) and @schema.shapes.has(shape))
+  claim if fails error { @is_unknown(error, id, shape) }
   claim if succeeds { (result is none) == @has_shape(id, shape) }
   claim if succeeds and result is some(found) {
     found.id == id and found.shape == shape and @bears_out(found) and @is_complete(found)
@@ -34,6 +35,7 @@ pub fn Report.refusals_of(self, id: Str) -> List<Refusal> fails LookupError {
   spec lacked = @schema.shapes.keys().filter(shape => not @has_shape(id, shape))
 
   claim fails == not @records.has(id)
+  claim if fails error { error == :unknown_record(id) }
   claim if succeeds {
     result.size == lacked.size and every at, found in result {
       found.id == id and found.shape == lacked[at] and @bears_out(found) and @is_complete(found)

@@ -34,6 +34,7 @@ LookupError is Shown {
 pub fn Schema.validate(self, take records: List<Record>) -> Report fails DuplicateRecord {
   claim terminates
   claim fails == has_repeated_id(old records)
+  claim if fails error { is_repeated(old records, error.id) }
   claim if succeeds {
     identical(result.schema, self) and is_index_of(result.records, old records)
   }
@@ -46,6 +47,7 @@ pub fn Schema.validate(self, take records: List<Record>) -> Report fails Duplica
 pub fn Report.conforms(self, id: Str, shape: Str) -> Bool fails LookupError {
   claim never panics
   claim fails == not (@records.has(id) and @schema.shapes.has(shape))
+  claim if fails error { @is_unknown(error, id, shape) }
   claim if succeeds { result == @has_shape(id, shape) }
 
   @check_names(id, shape)
@@ -56,6 +58,7 @@ pub fn Report.conforms(self, id: Str, shape: Str) -> Bool fails LookupError {
 pub fn Report.shapes_of(self, id: Str) -> List<Text> fails LookupError {
   claim never panics
   claim fails == not @records.has(id)
+  claim if fails error { error == :unknown_record(id) }
   claim if succeeds {
     every shape: Text { result.has(shape) == @has_shape(id, shape) }
   }
@@ -72,6 +75,7 @@ pub fn Report.shapes_of(self, id: Str) -> List<Text> fails LookupError {
 pub fn Report.records_of(self, shape: Str) -> List<Text> fails LookupError {
   claim never panics
   claim fails == not @schema.shapes.has(shape)
+  claim if fails error { error == :unknown_shape(shape) }
   claim if succeeds {
     every id: Text { result.has(id) == @has_shape(id, shape) }
   }
@@ -102,6 +106,7 @@ fn candidate_at(schema: Schema, record_at: Int, shape_at: Int) -> Size {
 
 fn index_by_id(take records: List<Record>) -> Map<Text, Record> fails DuplicateRecord {
   claim fails == has_repeated_id(old records)
+  claim if fails error { is_repeated(old records, error.id) }
   claim if succeeds { is_index_of(result, old records) }
 
   var by_id = Map<Text, Record>()

@@ -74,6 +74,7 @@ pub type Schema { pub readonly shapes: Map<Text, Shape> }
 
 pub fn Schema.new(shapes: [Shape]) -> Schema fails SchemaError {
   claim succeeds == is_well_formed(shapes)
+  claim if fails error { has_slip(shapes, error) }
   claim if succeeds {
     every shape in shapes { identical(result.shapes.get(shape.name), some(shape)) }
   }

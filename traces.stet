@@ -8,6 +8,7 @@ part of shapes
 pub fn Report.trace(self, id: Str, shape: Str) -> List<Refusal> fails LookupError {
   claim terminates
   claim fails == not (@records.has(id) and @schema.shapes.has(shape))
+  claim if fails error { @is_unknown(error, id, shape) }
   claim if succeeds { result.is_empty() == @has_shape(id, shape) }
   claim if succeeds and result.first() is some(top) { top.id == id and top.shape == shape }
   claim if succeeds {
@@ -73,6 +74,7 @@ fn Report.gather(self, take first: Refusal) -> List<Refusal> {
 pub fn Report.explain(self, id: Str, shape: Str) -> Text fails LookupError {
   claim terminates
   claim fails == not (@records.has(id) and @schema.shapes.has(shape))
+  claim if fails error { @is_unknown(error, id, shape) }
 
   trace = @trace(id, shape)
   if trace.is_empty() { return "{quoted(id)} conforms to {named(shape)}" }
