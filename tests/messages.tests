@@ -2,7 +2,9 @@
 
 import decimal { Unbounded }
 import json
-import shapes { Check, DuplicateRecord, LookupError, Record, Schema, Shape, Value }
+import shapes {
+  Check, DuplicateRecord, LinkRule, LookupError, Record, Schema, Shape, Shortage, Value,
+}
 
 // Takes a message apart as a reader would. Returns its own words, with a _ for each quotation, and
 // what those quotations say.
@@ -96,6 +98,13 @@ test "every character is quoted so that it's safe to print, and reads back" {
 // This one stands for a stray byte in a file's name. As \u10fe80, it would read as U+10FE and "80".
 expect "{Value.text("\u{10fe80}")}" == `"\udbff\ude80"`
 
+test "a shortage counts the links that remain, and lists the others" {
+  rule = LinkRule { label: "to", at_least: 5, shape: "Node" }
+  shortage = Shortage { rule, remaining: ["a", "b", "c"], refused: ["d"], dangling: ["e", "f"] }
+  expect "{shortage}"
+    == `to needs 5 links to Node, but has at most 3; refused: "d"; no such record: "e", "f"`
+}
+
 test "each check says what a value must be" {
   (check, words) = each(
     (Check.anything, "present"),
@@ -120,6 +129,7 @@ test "a name that is asked for can't add a line to the failure" {
 
 // Without the quotes, this would seem to deny that Team is a shape.
 expect "{LookupError.unknown_shape("Team ")}" == `no shape is named "Team "`
+expect "{LookupError.unknown_shape("\u{a0}Team")}" == "no shape is named \"\u{a0}Team\""
 
 test "a field's name can't add a verdict to an explanation" {
   shape = Shape("Admin").field("x\n\"a\" conforms to Admin\n", :int).field("first name", :text)
