@@ -1,13 +1,7 @@
 # Notes
 
 ## Open questions
-SPEC.md leaves these open. Each has the answer that the package gives today.
-- **Which records are candidates for which shapes?** Every record is a candidate for every shape. To keep a shape to one kind of record, give it a check on a field such as `kind`.
-- **Do two links to one record count twice?** No. A team that lists Ann twice has one member.
-- **Is a link to a record that wasn't given an error?** No. It doesn't count toward a minimum, and a shortage names it.
-- **Does a record's link to itself count?** Yes. It's the shortest cycle.
-- **Does an explanation list all that's wrong?** It lists all that was wrong when the assumption was withdrawn. A link that was lost later is left out, since this very refusal may have caused the loss.
-- **May a custom check call `validate`?** No. It runs, but the program can't be released, because Report's claim would then be defined in terms of itself. Allowing it means giving up that claim, which the proofs of verdicts and refusals rest on.
+None.
 
 ## Rules that must always hold
 1. A record that is given a shape passes all of that shape's field checks, and has enough links to records that were given the shapes that it asks for.
@@ -16,16 +10,27 @@ SPEC.md leaves these open. Each has the answer that the package gives today.
 4. No explanation goes in a circle. Following one always ends at a bad field or at too few links.
 5. Putting my records, links, shapes or rules in another order never changes a verdict.
 6. Validation finishes, however long the chains and cycles are.
+7. A record is the same whether its links came from `link`, `add_link` or both.
+8. A `:one_of` accepts every one of its choices, however many it has. Shortening the list in a message never changes a verdict.
+9. An explanation shows every cause, and every refused or missing record that a cause names. Only a long list of choices is ever shortened.
 
 ## Other rules
+- Every record is a candidate for every shape. To keep a shape to one kind of record, give it a check on a field such as `kind`.
+- Two links to one record count once. A team that lists Ann twice has one member.
+- A link to a record that wasn't given isn't an error. It doesn't count toward a minimum, and a shortage names it.
+- A record's link to itself counts. It's the shortest cycle.
+- An explanation lists all that was wrong when the assumption was withdrawn. A link that was lost later is left out, since this very refusal may have caused the loss.
+- A custom check may not call `validate`. It runs, but the program can't be released, because Report's claim would then be defined in terms of itself.
+- `add_link` changes a record in place, in a time that doesn't grow with the links or fields that the record has.
 - Ids, names and labels are compared exactly as they're spelled, and may be empty.
 - Setting a record's field again replaces its value. Giving a shape two rules for one field asks for both.
 - Two link rules on one label are counted separately, so one link may count toward both.
 - Shapes are listed in the schema's order, and records and links in the order they were given. A refusal's field causes come before its shortages.
-- The order of the input may change the order of an explanation's parts, but not what they say.
+- The order of records, links, shapes and rules may change the order of an explanation's parts, but not what they say.
 - `:number` accepts an infinite float, and `:int` refuses a whole float such as 3.0.
 - `:not_blank` goes by Unicode's whitespace, so it accepts text that's only a zero-width space or a byte order mark.
 - To `:one_of`, every NaN is one value, and so are 0.0 and -0.0.
+- A `:one_of` with more than ten choices reads `one of N choices, starting with A, B, C, D, E`. N counts repeats and has commas between thousands, and A to E are the first five as given. A refusal's cause still holds the whole list.
 - A message puts ids and text values in quotes, and escapes control characters and line breaks in them, so that each reads back as a JSON string.
 - A name or a label is quoted in that way only if it's empty, begins or ends with whitespace, or has a double quote, a control character or a line break. A custom check's description is never quoted, but its control characters and line breaks are escaped.
 - A shortage's message says "at most", since the links that remained may have been refused later.
