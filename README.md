@@ -54,6 +54,22 @@ A custom check can't call `validate` itself, or your release will fail to prove 
 
 `Schema(…)` fails if two shapes share a name, a rule links to a shape that isn't there, or a range is empty. `validate` fails only if two records share an id.
 
+### Loading from rows
+Linked data often comes as rows of "from, label, to". Keep the records in a map, and call `add_link`, which changes one in place.
+
+```stet
+var records = Map<Text, Record>()
+for (id, label, to) in rows {
+  if not records.has(id) { records[id] = Record(id) }
+  records[id].add_link(label, to)
+}
+
+report = schema.validate(records.values())
+```
+That makes a record for each id that a row starts from. Put in any others yourself, such as those that have only fields, or the links to them won't count.
+
+`add_link` leaves a record just as `link` would return it. But `records[id] = records[id].link(label, to)` copies the whole record for each row, so keep `link` for building a record in one expression.
+
 ### Reports
 | Call | Returns |
 |-|-|
@@ -68,6 +84,8 @@ Each fails on an unknown id or shape. A `Refusal` has the `round` in which the a
 
 ### Cost
 Time and memory grow in step with the number of records times the size of the schema, plus the links that those rules count. The length of a chain doesn't matter. In test/large.stet, a ring of a million records is validated in under a second. A million records with five links each take about 5 seconds against twenty shapes, in 2 GB that includes the records.
+
+On average, `add_link` takes the same time however many links and fields the record has. A million links load into one record in under a second.
 
 ## What's proved
 These hold for all records and shapes, in every call that returns. The claims are at the top of each function and in laws.stet, in terms that meaning.stet defines.
@@ -101,4 +119,4 @@ Each question to a report fails exactly when its id or shape is unknown, and its
 - The words of `explain` and of other messages, and that no id, text value, name or description can add a line to one. Generated ids and names, and every Unicode character, are read back from their quotes.
 - That a refusal comes in the first round that could make it, and that the order of the input doesn't change what an explanation says. Both are tested on generated records, where a plain model also checks the verdicts and replays each trace.
 - That a program with custom checks can be released, since each release proves some of these claims again. test/importer.sh releases one whose checks may panic, loop and recurse.
-- Speed. test/large.stet runs a million records through the slowest layouts.
+- Speed. test/large.stet runs a million records through the slowest layouts, and adds a million links to one record.

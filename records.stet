@@ -61,8 +61,23 @@ pub fn Record.link(take self, label: Str, to: Str) -> Record {
 
   claim result.id == old @id and identical(result.fields, old @fields)
 
-  @links.get_or_insert(label, Set()).add(to)
+  @add_link(label, to)
   self
+}
+
+// Adds a link in place, as `link` would. Use it on a record that's kept in a map or a list, where
+// `link` would copy the whole record for each link.
+pub fn Record.add_link(edit self, label: Str, to: Str) {
+  spec before = linked(old self, label)
+
+  claim linked(self, label) == if before.has(to) { before } else { before + [Text(to)] }
+  claim every other: Text {
+    other == label or linked(self, other) == linked(old self, other)
+  }
+
+  claim @id == old @id and identical(@fields, old @fields)
+
+  @links.get_or_insert(label, Set()).add(to)
 }
 
 // Returns the ids that the record links to under a label, in the order they were added.

@@ -1,5 +1,5 @@
-// Runs the layouts that would be slowest for a validator that rescans or recurses, checks their
-// answers, and prints their times.
+// Runs the layouts that would be slowest for a package that copies, rescans or recurses, checks
+// their answers, and prints their times.
 
 import shapes { Record, Report, Schema, Shape }
 
@@ -72,7 +72,33 @@ fn twenty_kinds() {
   confirm(report.records_of("S7").size == rows, "each record has the shape of its kind")
 }
 
+// Loads a million links into a record that's kept in a map. Copying the record for each would take
+// hours, so the time is checked along the way.
+fn load_hub(name: Str, take hub: Record) {
+  var records = Map<Text, Record>()
+  records["hub"] = hub
+  start = Clock.monotonic()
+  for at in 0..size {
+    records["hub"].add_link("member", "p{at}")
+    if at % 100 == 99 {
+      confirm(Clock.monotonic() - start < 10s, "links load in ten seconds")
+    }
+  }
+
+  Console.print("{name}: added {size} links in {Clock.monotonic() - start}")
+  expected = List.filled_by(size, at => "p{at}")
+  confirm(records["hub"].linked_ids("member") == expected, "the links keep their order")
+}
+
+fn crowded_hub() -> Record {
+  var hub = Record("hub")
+  for at in 0..100_000 { hub = hub.field("f{at}", :int(at)).link("l{at}", "p{at}") }
+  hub
+}
+
 fn main() {
+  load_hub("empty hub", Record("hub"))
+  load_hub("hub with many fields and labels", crowded_hub())
   sound_ring()
   broken_ring_with_hub()
   twenty_kinds()

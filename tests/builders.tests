@@ -49,6 +49,58 @@ test "a repeated link keeps its first place, and each label has its own links" {
   expect record.linked_ids("other") == []
 }
 
+test "add_link changes the record that's in a map, and not a copy that was kept" {
+  var records = Map.of([Record("t")], record => (record.id, record))
+  kept = records["t"]
+  for (label, to) in [("member", "b"), ("member", "a"), ("member", "b"), ("lead", "a")] {
+    records["t"].add_link(label, to)
+  }
+
+  expect records["t"].linked_ids("member") == ["b", "a"]
+  expect records["t"].linked_ids("lead") == ["a"]
+  expect records["t"]
+    == Record("t").link("member", "b").link("member", "a").link("member", "b").link("lead", "a")
+  expect kept.links.is_empty()
+}
+
+test "records load from rows, as README.md shows" {
+  schema = Schema([Shape("Node").links("next", at_least: 1, to: "Node")])
+  rows = [("a", "next", "gone"), ("b", "next", "a"), ("c", "next", "gone"), ("a", "next", "b")]
+
+  var records = Map<Text, Record>()
+  for (id, label, to) in rows {
+    if not records.has(id) { records[id] = Record(id) }
+    records[id].add_link(label, to)
+  }
+
+  report = schema.validate(records.values())
+  expect report.records.keys() == ["a", "b", "c"] and report.records_of("Node") == ["a", "b"]
+}
+
+// With so few names, labels and ids often repeat.
+type Name = a | b | c
+data Row { label: Name, to: Name, is_in_place: Bool }
+
+test "any mix of link and add_link makes the same record" (rows: List<Row>) {
+  var mixed = aged("a", 1), chained = aged("a", 1)
+  for row in rows {
+    (label, to) = (row.label.name, row.to.name)
+    if row.is_in_place { mixed.add_link(label, to) } else { mixed = mixed.link(label, to) }
+    chained = chained.link(label, to)
+  }
+
+  // To ==, the order of labels and ids makes no difference, so those are compared too.
+  expect mixed == chained and mixed.links.keys() == chained.links.keys()
+  for label in Name.all {
+    var expected = List<Text>()
+    for row in rows {
+      if row.label == label and not expected.has(row.to.name) { expected.push(row.to.name) }
+    }
+
+    expect mixed.linked_ids(label.name) == expected and chained.linked_ids(label.name) == expected
+  }
+}
+
 test "ids, names and labels are compared as they're spelled, and may be empty" {
   (name, near) = each(("", " "), ("a", "A"), ("a", "a "), ("\u{e9}", "e\u{301}"))
   schema = Schema([Shape(name).field(name, :int).links(name, at_least: 1, to: name), Shape(near)])
