@@ -50,6 +50,8 @@ A shape has any number of rules, made by `field`, `optional_field` and `links`. 
 | `:one_of([:text("red"), :int(1)])` | One of those values, of the same kind |
 | `:custom("even", is_even)` | What your `fn is_even(value: Value) -> Bool` accepts. The text completes "must be …" |
 
+A message lists up to ten choices in full. A longer list reads `one of 1,200 choices, starting with "C0", "C1", "C2", "C3", "C4"`. The check still accepts every choice, and the refusal's cause holds the whole list.
+
 A custom check can't call `validate` itself, or your release will fail to prove this package's claims. To check a field against other records, validate those first, and give the check that report, as `is_product` does in test/importer.sh.
 
 `Schema(…)` fails if two shapes share a name, a rule links to a shape that isn't there, or a range is empty. `validate` fails only if two records share an id.
@@ -117,6 +119,6 @@ Each question to a report fails exactly when its id or shape is unknown, and its
 ## What's only tested
 - Which text `:not_blank` accepts, and which integers `:number_between` accepts. Each is compared with a plain version.
 - The words of `explain` and of other messages, and that no id, text value, name or description can add a line to one. Generated ids and names, and every Unicode character, are read back from their quotes.
-- That a refusal comes in the first round that could make it, and that the order of the input doesn't change what an explanation says. Both are tested on generated records, where a plain model also checks the verdicts and replays each trace.
+- That a refusal comes in the first round that could make it, and that the order of records, links, shapes and rules doesn't change what an explanation says. Both are tested on generated records, where a plain model also checks the verdicts and replays each trace.
 - That a program with custom checks can be released, since each release proves some of these claims again. test/importer.sh releases one whose checks may panic, loop and recurse.
 - Speed. test/large.stet runs a million records through the slowest layouts, and adds a million links to one record.

@@ -56,6 +56,10 @@ fn Check.has_empty_range(self) -> Bool {
   }
 }
 
+// Each refusal repeats its check, so a long list of choices would bury the explanation.
+const most_choices_in_full = 10
+const choices_in_sample = 5
+
 // Prints the words that complete "must be …".
 Check is Shown {
   fn text(self) -> Text {
@@ -71,11 +75,17 @@ Check is Shown {
       :bool => "true or false"
       :one_of([]) => "one of an empty list"
       :one_of([only]) => "{only}"
-      :one_of(choices) => "one of {choices.map(choice => "{choice}").join(", ")}"
+      :one_of(choices) if choices.size <= most_choices_in_full => "one of {value_list(choices)}"
+      :one_of(choices) => {
+        sample = value_list(choices[..choices_in_sample])
+        "one of {choices.size.with_commas()} choices, starting with {sample}"
+      }
       :custom(description, _) => escaped(description)
     }
   }
 }
+
+fn value_list(values: [Value]) -> Text { values.map(value => "{value}").join(", ") }
 
 // To ==, a NaN isn't even the same as itself.
 fn is_same_value(one: Value, other: Value) -> Bool {
