@@ -119,6 +119,7 @@ Each question to a report fails exactly when its id or shape is unknown, and its
 ## What's only tested
 - Which text `:not_blank` accepts, and which integers `:number_between` accepts. Each is compared with a plain version.
 - The words of `explain` and of other messages, and that no id, text value, name or description can add a line to one. Generated ids and names, and every Unicode character, are read back from their quotes.
+- That an explanation shows every cause, and every refused or missing record that a cause names. Explanations with 1,200 of each are compared word for word.
 - That a refusal comes in the first round that could make it, and that the order of records, links, shapes and rules doesn't change what an explanation says. Both are tested on generated records, where a plain model also checks the verdicts and replays each trace.
 - That a program with custom checks can be released, since each release proves some of these claims again. test/importer.sh releases one whose checks may panic, loop and recurse.
 - Speed. test/large.stet runs a million records through the slowest layouts, and adds a million links to one record.
