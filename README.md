@@ -94,6 +94,7 @@ These hold for all records and shapes, in every call that returns. The claims ar
 
 **What you give it**
 - Each method that builds a record or a shape does just what it says. So `optional_field` makes an optional rule, and a second rule for a field is kept beside the first.
+- `add_link` leaves a record exactly as `link` would return it, so any mix of the two makes the same record.
 - Each check accepts just the values in the table above, apart from two cases that are only tested.
 - `Schema(…)` fails exactly when it has one of the three slips above, and `validate` exactly when an id is repeated. The error names a slip that's really there, or an id that's really repeated. When they succeed, they keep all that they were given, in order.
 

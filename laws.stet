@@ -1,4 +1,4 @@
-// Laws that hold for every report. None of this is compiled.
+// Laws that hold for every record and report. None of this is compiled.
 
 part of shapes
 
@@ -101,4 +101,15 @@ pub spec fn is_same_record(one: Record, other: Record) -> Bool {
 pub spec fn is_same_shape(one: Shape, other: Shape) -> Bool {
   is_permutation(one.field_rules, other.field_rules)
     and is_permutation(one.link_rules, other.link_rules)
+}
+
+// Adding a link in place makes the very record that `link` returns.
+pub proof fn add_link_agrees_with_link(record: Record, label: Str, to: Str) {
+  claim identical(edited_by_add_link(record, label, to), record.link(label, to))
+}
+
+// A claim can't make a call that edits, so the law above calls this.
+fn edited_by_add_link(take record: Record, label: Str, to: Str) -> Record {
+  record.add_link(label, to)
+  record
 }
