@@ -109,6 +109,7 @@ These hold for all records and shapes, in every call that returns. The claims ar
 - A refusal has at least one cause, and each is a rule of that shape which the record really breaks. It lists every rule that was broken in its round, with fields first.
 - A refusal blames only records that were refused in earlier rounds, so blame never goes in a circle. One that blames no one has a missing or bad field, or too few links to records that exist.
 - `trace` is empty exactly when the record has the shape. Otherwise it begins with the refusal that was asked for, and has every refusal that it cites, each once and further down, and no others. The last has a missing or bad field, or too few links to records that exist.
+- However long it gets, `explain` has the message of every refusal in the trace. A refusal's message has that of each of its causes, and a shortage's names every refused link and every link to no record. The wording of those messages, and how an id is quoted, are only tested.
 
 Each question to a report fails exactly when its id or shape is unknown, and its error names one that is. `validate`, `trace` and `explain` always come to an end, however long the chains and cycles are.
 
@@ -120,7 +121,7 @@ Each question to a report fails exactly when its id or shape is unknown, and its
 ## What's only tested
 - Which text `:not_blank` accepts, and which integers `:number_between` accepts. Each is compared with a plain version.
 - The words of `explain` and of other messages, and that no id, text value, name or description can add a line to one. Generated ids and names, and every Unicode character, are read back from their quotes.
-- That an explanation shows every cause, and every refused or missing record that a cause names. Explanations with 1,200 of each are compared word for word.
+- The order of an explanation's lines and ids, and how a long list of choices is shortened. Explanations with 1,200 causes, links or choices are compared word for word.
 - That a refusal comes in the first round that could make it, and that the order of records, links, shapes and rules doesn't change what an explanation says. Both are tested on generated records, where a plain model also checks the verdicts and replays each trace.
 - That a program with custom checks can be released, since each release proves some of these claims again. test/importer.sh releases one whose checks may panic, loop and recurse.
 - Speed. test/large.stet runs a million records through the slowest layouts, and adds a million links to one record.

@@ -76,6 +76,11 @@ pub fn Report.explain(self, id: Str, shape: Str) -> Text fails LookupError {
   claim fails == not (@records.has(id) and @schema.shapes.has(shape))
   claim if fails error { @is_unknown(error, id, shape) }
 
+  // With the claims on the three messages below, this says that no cause or record is left out.
+  claim if succeeds {
+    every refusal in @trace(id, shape) { result.contains("{refusal}") }
+  }
+
   trace = @trace(id, shape)
   if trace.is_empty() { return "{quoted(id)} conforms to {named(shape)}" }
   trace.map(refusal => "{refusal}").join("\n")
@@ -93,6 +98,8 @@ fn Refusal.cited(self) -> List<(Text, Text)> {
 
 Refusal is Shown {
   fn text(self) -> Text {
+    claim every cause in @causes { result.contains("\n  {cause}") }
+
     var text = "{quoted(@id)} is refused as {named(@shape)}:"
     for cause in @causes { text.add("\n  {cause}") }
     text
@@ -101,6 +108,8 @@ Refusal is Shown {
 
 Cause is Shown {
   fn text(self) -> Text {
+    claim if self is :shortage(shortage) { result == "{shortage}" }
+
     match self {
       :missing_field(rule) => "{named(rule.name)} is missing, but must be {rule.check}"
       :bad_field(rule, value) => "{named(rule.name)} is {value}, but must be {rule.check}"
@@ -111,6 +120,9 @@ Cause is Shown {
 
 Shortage is Shown {
   fn text(self) -> Text {
+    claim every id in @refused { result.contains(quoted(id)) }
+    claim every id in @dangling { result.contains(quoted(id)) }
+
     needed = @rule.at_least.with_noun("link", "links")
     var text = "{named(@rule.label)} needs {needed} to {named(@rule.shape)}, but has "
 
@@ -122,4 +134,8 @@ Shortage is Shown {
   }
 }
 
-fn quoted_list(ids: [Text]) -> Text { ids.map(id => quoted(id)).join(", ") }
+fn quoted_list(ids: [Text]) -> Text {
+  claim every id in ids { result.contains(quoted(id)) }
+
+  ids.map(id => quoted(id)).join(", ")
+}
