@@ -89,6 +89,8 @@ Time and memory grow in step with the number of records times the size of the sc
 
 On average, `add_link` takes the same time however many links and fields the record has. A million links load into one record in under a second.
 
+Each cause has its own copy of its rule, with any list of choices. So explaining 20,000 refusals of a check with 1,000 choices takes nearly 1 GB for a moment, though each line is short.
+
 ## What's proved
 These hold for all records and shapes, in every call that returns. The claims are at the top of each function and in laws.stet, in terms that meaning.stet defines.
 
