@@ -4,20 +4,23 @@
 None.
 
 ## Rules that must always hold
-1. A record that is given a shape passes all of that shape's field checks, and has enough links to records that were given the shapes that it asks for.
+1. A record that is given a shape passes all of that shape's field checks, and has enough links to records that were given the shapes that it asks for. Where a rule asks for every link, only all of them are enough.
 2. Records that are sound apart from depending on each other conform. Nothing is refused that could have been accepted.
 3. Every refusal has an explanation, and what it says about my records is true.
-4. No explanation goes in a circle. Following one always ends at a bad field or at too few links.
+4. No explanation goes in a circle. Following one always ends at a bad field, at too few links, or at a link to no record where a rule asks for every link.
 5. Putting my records, links, shapes or rules in another order never changes a verdict.
 6. Validation finishes, however long the chains and cycles are.
 7. A record is the same whether its links came from `link`, `add_link` or both.
 8. A `:one_of` accepts every one of its choices, however many it has. Shortening the list in a message never changes a verdict.
 9. An explanation shows every cause, and every refused or missing record that a cause names. Only a long list of choices is ever shortened.
+10. An audit passes exactly when every record has a shape that applies to it, and conforms to each one that does.
+11. No failure is hidden: each is a problem, or is a knock-on whose trace reaches a problem.
+12. Selectors never change a verdict or an explanation.
 
 ## Other rules
-- Every record is a candidate for every shape. To keep a shape to one kind of record, give it a check on a field such as `kind`.
+- Every record is a candidate for every shape, whatever the shape's selectors. To keep a shape to one kind of record, give it a check on a field such as `kind`.
 - Two links to one record count once. A team that lists Ann twice has one member.
-- A link to a record that wasn't given isn't an error. It doesn't count toward a minimum, and a shortage names it.
+- A link to a record that wasn't given isn't an error. It doesn't count toward a minimum, it breaks a rule for every link in round 0, and a shortage names it.
 - A record's link to itself counts. It's the shortest cycle.
 - An explanation lists all that was wrong when the assumption was withdrawn. A link that was lost later is left out, since this very refusal may have caused the loss.
 - A custom check may not call `validate`. It runs, but the program can't be released, because Report's claim would then be defined in terms of itself.
@@ -34,3 +37,7 @@ None.
 - A message puts ids and text values in quotes, and escapes control characters and line breaks in them, so that each reads back as a JSON string.
 - A name or a label is quoted in that way only if it's empty, begins or ends with whitespace, or has a double quote, a control character or a line break. A custom check's description is never quoted, but its control characters and line breaks are escaped.
 - A shortage's message says "at most", since the links that remained may have been refused later.
+- A selector's check is run only by an audit. A record that lacks the field isn't selected, even by `:anything`.
+- A shortage cites only the links that it lists as refused, and not one that remained and was refused later.
+- An inherited refusal that isn't a failure is cited like any other, if a problem or a cited refusal names it. A knock-on cites nothing.
+- An audit goes by the causes that each refusal has. So mending its problems can bring others to light, where a knock-on lost another link in a later round.
