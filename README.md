@@ -37,7 +37,10 @@ Make Di 27, and all three conform. demo/main.stet is a longer example, which `st
 ### Records and shapes
 A record has an id, fields, and labeled links to other ids. A field holds `:text(…)`, `:int(…)`, `:float(…)` or `:bool(…)`.
 
-A shape has any number of rules, made by `field`, `optional_field` and `links`. It ignores the fields and links that it doesn't mention. A link rule counts the different records, under one label, that have the shape it names. Links to other records, or to ids that no record has, are allowed and don't count.
+A shape has any number of rules, made by `field`, `optional_field`, `links` and `every_link`. It ignores the fields and links that it doesn't mention.
+
+- `links("member", at_least: 2, to: "Member")` counts the different records, under one label, that have the shape it names. Links to other records, or to ids that no record has, are allowed and don't count.
+- `every_link("member", to: "Member")` asks that every link under the label is to a record with that shape. Having no such links meets it, and a link to no record breaks it. Its cause is a `:shortage` too, whose rule has `is_for_every_link` set and an `at_least` of 0.
 
 | Check | Accepts |
 |-|-|

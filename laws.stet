@@ -9,8 +9,19 @@ pub proof fn accepted_records_meet_their_shapes(report: Report, id: Str, name: S
   claim passes_fields(report.records[id], report.schema.shapes[name])
   claim every rule in report.schema.shapes[name].link_rules {
     linked(report.records[id], rule.label).count(to => report.has_shape(to, rule.shape))
-      >= rule.at_least
+      >= needed(report.records[id], rule)
   }
+}
+
+// Where a shape asks for every link, no record that is given it links to a refused or missing one.
+pub proof fn no_bad_link_is_accepted(report: Report, id: Str, name: Str, rule: LinkRule) {
+  require report.has_shape(id, name), report.schema.shapes[name].link_rules.has(rule)
+  require rule.is_for_every_link
+  claim every to in linked(report.records[id], rule.label) {
+    report.records.has(to) and report.has_shape(to, rule.shape)
+  }
+
+  accepted_records_meet_their_shapes(report, id, name)
 }
 
 // Pick any pairs of a record and a shape. If each would meet its shape given the others, as those
@@ -30,7 +41,7 @@ pub spec fn supports_itself(report: Report, group: Set<(Text, Text)>) -> Bool {
       and report.schema.shapes.get(pair.1) is some(shape)
       and passes_fields(record, shape)
       and every rule in shape.link_rules {
-        linked(record, rule.label).count(to => group.has((to, rule.shape))) >= rule.at_least
+        linked(record, rule.label).count(to => group.has((to, rule.shape))) >= needed(record, rule)
       }
   }
 }

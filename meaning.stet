@@ -75,6 +75,11 @@ pub spec fn linked(record: Record, label: Str) -> [Text] {
   if record.links.get(label) is some(ids) { ids.keys() } else { [] }
 }
 
+// How many of a record's links have to be to records of the rule's shape.
+pub spec fn needed(record: Record, rule: LinkRule) -> Int {
+  if rule.is_for_every_link { linked(record, rule.label).size } else { rule.at_least }
+}
+
 // Whether a refusal has its true round and at least one cause, and each cause is a rule of the
 // shape that the record really breaks.
 pub spec fn Report.bears_out(self, refusal: Refusal) -> Bool {
@@ -99,7 +104,7 @@ pub spec fn Report.is_complete(self, refusal: Refusal) -> Bool {
 }
 
 pub spec fn Report.was_short(self, record: Record, rule: LinkRule, round: Int) -> Bool {
-  linked(record, rule.label).count(to => @had_shape(to, rule.shape, round)) < rule.at_least
+  linked(record, rule.label).count(to => @had_shape(to, rule.shape, round)) < needed(record, rule)
 }
 
 pub spec fn are_about_fields(causes: [Cause], rules: [FieldRule]) -> Bool {
@@ -150,7 +155,7 @@ pub spec fn has_field_rule(shape: Shape, rule: FieldRule) -> Bool {
 pub spec fn Report.is_real_shortage(self, record: Record, shortage: Shortage, round: Int) -> Bool {
   ids = linked(record, shortage.rule.label)
   shape = shortage.rule.shape
-  shortage.remaining.size < shortage.rule.at_least
+  shortage.remaining.size < needed(record, shortage.rule)
     and shortage.remaining == ids.filter(id => @had_shape(id, shape, round))
     and shortage.refused == ids.filter(id => @records.has(id) and not @had_shape(id, shape, round))
     and shortage.dangling == ids.filter(id => not @records.has(id))
@@ -169,14 +174,14 @@ pub spec fn Refusal.blames(self, subject: (Text, Text)) -> Bool {
 }
 
 // Whether a refusal gives a cause that can be seen in the records alone, with no verdict on any of
-// them: a field that fails its rule, or too few links to records that exist.
+// them: a field that fails its rule, or fewer links to records that exist than a rule needs.
 pub spec fn Report.has_concrete_cause(self, refusal: Refusal) -> Bool {
   record = @records.get(refusal.id) else return false
   any cause in refusal.causes {
     match cause {
       :missing_field(rule) | :bad_field(rule, _) => not passes_field(record, rule)
-      :shortage(shortage) =>
-        linked(record, shortage.rule.label).count(to => @records.has(to)) < shortage.rule.at_least
+      :shortage(shortage) => linked(record, shortage.rule.label).count(to => @records.has(to))
+        < needed(record, shortage.rule)
     }
   }
 }
@@ -226,13 +231,13 @@ spec fn has_grounds(
     not passes_fields(record, shape) or any rule in shape.link_rules {
       linked(record, rule.label)
           .count(to => withdrawal.stood(rounds, number_of(schema, records, to, rule.shape), round))
-        < rule.at_least
+        < needed(record, rule)
     }
   } else {
     passes_fields(record, shape) and every rule in shape.link_rules {
       linked(record, rule.label)
           .count(to => withdrawal.stands(rounds, number_of(schema, records, to, rule.shape)))
-        >= rule.at_least
+        >= needed(record, rule)
     }
   }
 }

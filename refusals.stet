@@ -9,7 +9,8 @@ pub data Refusal { id: Text, shape: Text, round: Size, causes: List<Cause> }
 
 pub type Cause = missing_field(FieldRule) | bad_field(FieldRule, Value) | shortage(Shortage)
 
-// Sorts the ids that a record links to under the rule's label. Fewer remain than the rule needs.
+// Sorts the ids that a record links to under the rule's label. Fewer remain than the rule needs,
+// which is its minimum, or all of them if it's for every link.
 pub data Shortage {
   rule: LinkRule,
   remaining: List<Text>,  // Still assumed to have the rule's shape, though they may lose it too.
@@ -99,7 +100,8 @@ fn field_cause(record: Record, rule: FieldRule) -> Cause? {
 fn Report.link_cause(self, record: Record, rule: LinkRule, round: Size) -> Cause? {
   proved require @schema.shapes.has(rule.shape)
   claim (result is none)
-    == (linked(record, rule.label).count(to => @had_shape(to, rule.shape, round)) >= rule.at_least)
+    == (linked(record, rule.label).count(to => @had_shape(to, rule.shape, round))
+      >= needed(record, rule))
   claim if result is some(cause) {
     cause is :shortage(shortage)
       and shortage.rule == rule
@@ -108,7 +110,7 @@ fn Report.link_cause(self, record: Record, rule: LinkRule, round: Size) -> Cause
 
   ids = record.linked_ids(rule.label)
   remaining = ids.filter(id => @records.has(id) and not @is_refused_before(id, rule.shape, round))
-  if remaining.size >= rule.at_least { return none }
+  if remaining.size >= rule.needed_of(record) { return none }
   refused = ids.filter(id => @records.has(id) and @is_refused_before(id, rule.shape, round))
   dangling = ids.filter(id => not @records.has(id))
 

@@ -155,7 +155,7 @@ fn withdrawal_rounds(schema: Schema, records: Map<Text, Record>) -> List<Size?> 
       invariant has_needs_for(schema, records, needs, owner, shape.link_rules[..at])
 
       targets = targets_of(schema, records, record, rule)
-      needs.push(Need { owner, at_least: rule.at_least, targets })
+      needs.push(Need { owner, at_least: rule.needed_of(record), targets })
     }
   }
 

@@ -3,8 +3,19 @@
 part of shapes
 
 // Asks for at least this many links, under the label, to records that have the named shape. Links
-// to other records are allowed, and just don't count.
-pub data LinkRule { label: Text, at_least: Size, shape: Text }
+// to other records are allowed, and just don't count. A rule for every link has no minimum, and
+// asks instead that all the links under the label count.
+pub data LinkRule { label: Text, at_least: Size, shape: Text, is_for_every_link: Bool = false }
+  where at_least == 0 or not is_for_every_link
+
+// Returns how many of a record's links have to count. A link to no record never does, so it breaks
+// a rule for every link.
+fn LinkRule.needed_of(self, record: Record) -> Size {
+  claim result == needed(record, self)
+
+  if not @is_for_every_link { return @at_least }
+  if record.links.get(@label) is some(ids) { ids.size } else { 0 }
+}
 
 // A record has a shape if it meets all of these rules. It may have other fields and links too.
 pub data Shape { name: Text, field_rules: List<FieldRule> = [], link_rules: List<LinkRule> = [] }
@@ -39,12 +50,24 @@ pub fn Shape.optional_field(take self, take name: Text, take check: Check) -> Sh
 
 // Asks for links to records of the shape named by `to`, which may be this one or a later one.
 pub fn Shape.links(take self, take label: Text, at_least: Size, take to: Text) -> Shape {
-  spec rule = LinkRule { label: old label, at_least, shape: old to }
+  spec rule = LinkRule { label: old label, at_least, shape: old to, is_for_every_link: false }
 
   claim result.link_rules == old @link_rules + [rule]
   claim result.name == old @name and identical(result.field_rules, old @field_rules)
 
   @link_rules.push(LinkRule { label, at_least, shape: to })
+  self
+}
+
+// Asks that every link under the label is to a record of the shape named by `to`. A record with no
+// such links meets this.
+pub fn Shape.every_link(take self, take label: Text, take to: Text) -> Shape {
+  spec rule = LinkRule { label: old label, at_least: 0, shape: old to, is_for_every_link: true }
+
+  claim result.link_rules == old @link_rules + [rule]
+  claim result.name == old @name and identical(result.field_rules, old @field_rules)
+
+  @link_rules.push(LinkRule { label, at_least: 0, shape: to, is_for_every_link: true })
   self
 }
 

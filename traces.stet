@@ -123,11 +123,18 @@ Shortage is Shown {
     claim every id in @refused { result.contains(quoted(id)) }
     claim every id in @dangling { result.contains(quoted(id)) }
 
-    needed = @rule.at_least.with_noun("link", "links")
-    var text = "{named(@rule.label)} needs {needed} to {named(@rule.shape)}, but has "
+    var text = "{named(@rule.label)} needs "
+    if @rule.is_for_every_link {
+      text.add("every link to be to {named(@rule.shape)}")
+    } else {
+      text.add("{@rule.at_least.with_noun("link", "links")} to {named(@rule.shape)}, but has ")
 
-    // Those that remain may have been refused since, so their number is only a limit.
-    text.add(if @remaining.is_empty() { "none" } else { "at most {@remaining.size.with_commas()}" })
+      // Those that remain may have been refused since, so their number is only a limit.
+      text.add(
+        if @remaining.is_empty() { "none" } else { "at most {@remaining.size.with_commas()}" }
+      )
+    }
+
     if not @refused.is_empty() { text.add("; refused: {quoted_list(@refused)}") }
     if not @dangling.is_empty() { text.add("; no such record: {quoted_list(@dangling)}") }
     text

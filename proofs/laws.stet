@@ -23,7 +23,7 @@ proof fn survives_round(report: Report, id: Str, name: Str, round: Int) {
   require passes_fields(report.records[id], report.schema.shapes[name])
   require every rule in report.schema.shapes[name].link_rules {
     linked(report.records[id], rule.label).count(to => report.had_shape(to, rule.shape, round))
-      >= rule.at_least
+      >= needed(report.records[id], rule)
   }
 
   claim report.had_shape(id, name, round + 1)
@@ -40,7 +40,7 @@ proof fn group_outlasts(report: Report, group: Set<(Text, Text)>, round: Int) {
     record = report.records[pair.0]
     prove every rule in report.schema.shapes[pair.1].link_rules {
       linked(record, rule.label).count(to => report.had_shape(to, rule.shape, round - 1))
-        >= rule.at_least
+        >= needed(record, rule)
     } by {
       count_grows(
         linked(record, rule.label),
@@ -87,7 +87,8 @@ proof fn verdict_survives(one: Report, other: Report, id: Str, name: Str, round:
   prove is_same_record(record, twin)
     and is_same_shape(one.schema.shapes[name], other.schema.shapes[name])
   prove every rule in one.schema.shapes[name].link_rules {
-    linked(twin, rule.label).count(to => other.had_shape(to, rule.shape, round)) >= rule.at_least
+    linked(twin, rule.label).count(to => other.had_shape(to, rule.shape, round))
+      >= needed(twin, rule)
   } by {
     prove is_permutation(linked(record, rule.label), linked(twin, rule.label))
     count_grows(

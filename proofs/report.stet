@@ -37,7 +37,7 @@ spec fn is_need_for(
   rule: LinkRule,
 ) -> Bool {
   record_of(schema, records, need.owner) is some(record)
-    and need.at_least == rule.at_least
+    and need.at_least == needed(record, rule)
     and need.targets == numbered(schema, records, linked(record, rule.label), rule.shape)
 }
 

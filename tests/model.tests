@@ -6,7 +6,7 @@ import shapes { Record, Report, Schema, Shape }
 
 data Link { label: Int, to: Int }
 data Node { score: Int?, links: List<Link> }
-data Demand { label: Int, at_least: Size, kind: Int }
+data Demand { label: Int, at_least: Size?, kind: Int }  // With no minimum, it's for every link.
 data Kind { least_score: Int?, demands: List<Demand> }
 data World { nodes: List<Node>, kinds: List<Kind> }
 
@@ -36,6 +36,18 @@ fn draw_world(seed: u32) -> World {
   World { nodes, kinds }
 }
 
+// The same world, but about a third of its demands are for every link.
+fn draw_mixed_world(seed: u32) -> World {
+  var rng = random.new(~seed), world = draw_world(seed)
+  for edit kind in world.kinds {
+    for edit demand in kind.demands {
+      if rng.chance(0.3) { demand.at_least = none }
+    }
+  }
+
+  world
+}
+
 fn Kind.accepts_score(self, node: Node) -> Bool {
   least = @least_score else return true
   node.score is some(score) and score >= least
@@ -49,10 +61,14 @@ fn World.holds(self, pair: (Int, Int), assumed: [(Int, Int)]) -> Bool {
   node = @nodes[pair.0]
   kind = @kinds[pair.1]
   kind.accepts_score(node) and kind.demands.all(demand => {
+    at_least = demand.at_least else return node.links.all(
+      link => link.label != demand.label or assumed.has((link.to, demand.kind))
+    )
+
     found = assumed.count(
       ((to, has)) => has == demand.kind and node.links.has(Link { label: demand.label, to })
     )
-    found >= demand.at_least
+    found >= at_least
   })
 }
 
@@ -79,7 +95,12 @@ fn World.validate(self, seed: u32) -> Report {
     var shape = Shape("S{at}")
     if kind.least_score is some(least) { shape = shape.field("score", :int_between(least, 9)) }
     for demand in kind.demands {
-      shape = shape.links("l{demand.label}", demand.at_least, "S{demand.kind}")
+      (label, to) = ("l{demand.label}", "S{demand.kind}")
+      shape = if demand.at_least is some(at_least) {
+        shape.links(label, at_least, to)
+      } else {
+        shape.every_link(label, to)
+      }
     }
 
     rng.shuffle(edit shape.link_rules)
@@ -92,7 +113,7 @@ fn World.validate(self, seed: u32) -> Report {
 }
 
 test "the verdicts are the model's, in whatever order either one works" (seed: u32, order: u32) {
-  world = draw_world(seed)
+  world = each(draw_world(seed), draw_mixed_world(seed))
   report = world.validate(order)
   conforming = world.conforming(order)
   for (node, kind) in world.pairs() {
@@ -106,7 +127,7 @@ test "the verdicts are the model's, in whatever order either one works" (seed: u
 
 // The claims would let a refusal wait for a later round, and so give a longer story than it needs.
 test "each refusal comes in the first round that could make it" (seed: u32) {
-  world = draw_world(seed)
+  world = each(draw_world(seed), draw_mixed_world(seed))
   report = world.validate(seed)
   var assumed = world.pairs()
   for round in 0..world.pairs().size {
@@ -130,7 +151,7 @@ fn sorted_words(report: Report, id: Str, shape: Str) -> List<Text> {
 }
 
 test "order doesn't change what an explanation says" (seed: u32, order: u32) {
-  world = draw_world(seed)
+  world = each(draw_world(seed), draw_mixed_world(seed))
   one = world.validate(seed)
   other = world.validate(order)
   for (node, kind) in world.pairs() {
@@ -145,7 +166,7 @@ fn number_in(name: Str) -> Int {
 // Reads each trace from its end, as a doubter would: a step may use only the world's own data, and
 // the steps that have been accepted already.
 test "a trace proves its refusal, with no step that rests on itself" (seed: u32) {
-  world = draw_world(seed)
+  world = each(draw_world(seed), draw_mixed_world(seed))
   report = world.validate(seed)
   for start in world.pairs() {
     var assumed = world.pairs()
@@ -172,7 +193,7 @@ fn World.is_true(self, cause: shapes.Cause, pair: (Int, Int), assumed: [(Int, In
       rule = shortage.rule
       demand = Demand {
         label: number_in(rule.label),
-        at_least: rule.at_least,
+        at_least: if rule.is_for_every_link { none } else { rule.at_least },
         kind: number_in(rule.shape),
       }
 
@@ -180,7 +201,7 @@ fn World.is_true(self, cause: shapes.Cause, pair: (Int, Int), assumed: [(Int, In
       listed = (shortage.remaining + shortage.refused + shortage.dangling).map(id => number_in(id))
       kind.demands.has(demand)
         and listed.sorted() == linked.keys().sorted()
-        and shortage.remaining.size < demand.at_least
+        and shortage.remaining.size < (demand.at_least else listed.size)
         and shortage.refused.all(id => not assumed.has((number_in(id), demand.kind)))
         and shortage.dangling.all(id => number_in(id) >= @nodes.size)
     }
@@ -188,9 +209,10 @@ fn World.is_true(self, cause: shapes.Cause, pair: (Int, Int), assumed: [(Int, In
 }
 
 test "the generated worlds have both lasting cycles and long failures" {
+  has_only_minimums = each(true, false)
   var mixed = 0, deep = 0
   for seed in 0..200 {
-    world = draw_world(u32(seed))
+    world = if has_only_minimums { draw_world(u32(seed)) } else { draw_mixed_world(u32(seed)) }
     report = world.validate(0)
     rounds = world.pairs().filter_map(((node, kind)) => report.refusal("r{node}", "S{kind}")?.round)
     if 0 < rounds.size < world.pairs().size { mixed += 1 }
