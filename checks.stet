@@ -116,3 +116,10 @@ pub data FieldRule { name: Text, check: Check, is_optional: Bool = false }
 fn FieldRule.accepts(self, record: Record) -> Bool {
   if record.fields.get(@name) is some(value) { @check.accepts(value) } else { @is_optional }
 }
+
+// Picks out the records that have the named field, with a value that passes the check.
+pub data Selector { name: Text, check: Check }
+
+fn Selector.accepts(self, record: Record) -> Bool {
+  record.fields.get(@name) is some(value) and @check.accepts(value)
+}

@@ -114,6 +114,23 @@ pub spec fn is_same_shape(one: Shape, other: Shape) -> Bool {
     and is_permutation(one.link_rules, other.link_rules)
 }
 
+// Two reports agree if their shapes differ only in their selectors.
+pub proof fn selectors_never_change_a_verdict(one: Report, other: Report, id: Str, name: Str) {
+  require identical(one.records, other.records)
+  require has_rules_of(one.schema, other.schema), has_rules_of(other.schema, one.schema)
+  claim one.has_shape(id, name) == other.has_shape(id, name)
+
+  order_never_changes_a_verdict(one, other, id, name)
+}
+
+pub spec fn has_rules_of(one: Schema, other: Schema) -> Bool {
+  every name, shape in other.shapes {
+    one.shapes.get(name) is some(twin)
+      and identical(twin.field_rules, shape.field_rules)
+      and identical(twin.link_rules, shape.link_rules)
+  }
+}
+
 // Adding a link in place makes the very record that `link` returns.
 pub proof fn add_link_agrees_with_link(record: Record, label: Str, to: Str) {
   claim identical(edited_by_add_link(record, label, to), record.link(label, to))

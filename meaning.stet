@@ -27,6 +27,15 @@ pub spec fn passes_field(record: Record, rule: FieldRule) -> Bool {
   }
 }
 
+// Whether a shape applies to a record. It says `returns _` for the same reason.
+pub spec fn is_selected(record: Record, shape: Shape) -> Bool {
+  any selector in shape.selectors {
+    record.fields.get(selector.name) is some(value)
+      and selector.check.accepts(value) returns _
+      and selector.check.accepts(value)
+  }
+}
+
 // For each kind of value, the checks that accept it. Check.accepts goes check by check instead.
 
 spec fn Check.admits_text(self, text: Str) -> Bool {
@@ -254,7 +263,9 @@ pub spec fn is_well_formed(shapes: [Shape]) -> Bool {
   shapes.all_distinct(shape => shape.name) and every shape in shapes {
     (every rule in shape.link_rules {
       any target in shapes { target.name == rule.shape }
-    }) and every rule in shape.field_rules { has_ordered_bounds(rule.check) }
+    })
+      and (every rule in shape.field_rules { has_ordered_bounds(rule.check) })
+      and every selector in shape.selectors { has_ordered_bounds(selector.check) }
   }
 }
 
@@ -267,11 +278,16 @@ pub spec fn has_slip(shapes: [Shape], error: SchemaError) -> Bool {
       :unknown_target(name, rule) => shape.name == name
         and shape.link_rules.has(rule)
         and every target in shapes { target.name != rule.shape }
-      :empty_range(name, field) => shape.name == name and any rule in shape.field_rules {
-        rule.name == field and not has_ordered_bounds(rule.check)
-      }
+      :empty_range(name, field) => shape.name == name and has_empty_range_for(shape, field)
     }
   }
+}
+
+spec fn has_empty_range_for(shape: Shape, field: Str) -> Bool {
+  (any rule in shape.field_rules { rule.name == field and not has_ordered_bounds(rule.check) })
+    or any selector in shape.selectors {
+      selector.name == field and not has_ordered_bounds(selector.check)
+    }
 }
 
 spec fn has_ordered_bounds(check: Check) -> Bool {

@@ -17,11 +17,18 @@ fn LinkRule.needed_of(self, record: Record) -> Size {
   if record.links.get(@label) is some(ids) { ids.size } else { 0 }
 }
 
-// A record has a shape if it meets all of these rules. It may have other fields and links too.
-pub data Shape { name: Text, field_rules: List<FieldRule> = [], link_rules: List<LinkRule> = [] }
+// A record has a shape if it meets all of these rules. It may have other fields and links too. The
+// selectors aren't rules: they only tell an audit which records ought to have the shape.
+pub data Shape {
+  name: Text,
+  field_rules: List<FieldRule> = [],
+  link_rules: List<LinkRule> = [],
+  selectors: List<Selector> = [],
+}
 
 pub fn Shape.new(take name: Text) -> Shape {
   claim result.name == old name and result.field_rules.is_empty() and result.link_rules.is_empty()
+  claim result.selectors.is_empty()
 
   Shape { name }
 }
@@ -32,6 +39,7 @@ pub fn Shape.field(take self, take name: Text, take check: Check) -> Shape {
 
   claim identical(result.field_rules, old @field_rules + [rule])
   claim result.name == old @name and result.link_rules == old @link_rules
+  claim identical(result.selectors, old @selectors)
 
   @field_rules.push(FieldRule { name, check })
   self
@@ -43,6 +51,7 @@ pub fn Shape.optional_field(take self, take name: Text, take check: Check) -> Sh
 
   claim identical(result.field_rules, old @field_rules + [rule])
   claim result.name == old @name and result.link_rules == old @link_rules
+  claim identical(result.selectors, old @selectors)
 
   @field_rules.push(FieldRule { name, check, is_optional: true })
   self
@@ -54,6 +63,7 @@ pub fn Shape.links(take self, take label: Text, at_least: Size, take to: Text) -
 
   claim result.link_rules == old @link_rules + [rule]
   claim result.name == old @name and identical(result.field_rules, old @field_rules)
+  claim identical(result.selectors, old @selectors)
 
   @link_rules.push(LinkRule { label, at_least, shape: to })
   self
@@ -66,9 +76,30 @@ pub fn Shape.every_link(take self, take label: Text, take to: Text) -> Shape {
 
   claim result.link_rules == old @link_rules + [rule]
   claim result.name == old @name and identical(result.field_rules, old @field_rules)
+  claim identical(result.selectors, old @selectors)
 
   @link_rules.push(LinkRule { label, at_least: 0, shape: to, is_for_every_link: true })
   self
+}
+
+// Makes the shape apply to each record that has the field, with a value that passes the check. Call
+// this again to have it apply to other records as well.
+pub fn Shape.applies_where(take self, take name: Text, take check: Check) -> Shape {
+  spec selector = Selector { name: old name, check: old check }
+
+  claim identical(result.selectors, old @selectors + [selector])
+  claim result.name == old @name and identical(result.field_rules, old @field_rules)
+  claim result.link_rules == old @link_rules
+
+  @selectors.push(Selector { name, check })
+  self
+}
+
+// Whether the record ought to have this shape. A shape with no selector applies to nothing.
+pub fn Shape.applies_to(self, record: Record) -> Bool {
+  claim result == is_selected(record, self)
+
+  @selectors.any(selector => selector.accepts(record))
 }
 
 // Each of these would otherwise blame sound records for a slip in the shapes.
@@ -125,7 +156,8 @@ pub fn Schema.new(shapes: [Shape]) -> Schema fails SchemaError {
 fn check_rules(shape: Shape, by_name: Map<Text, Shape>) fails SchemaError {
   claim succeeds
     == ((every rule in shape.link_rules { by_name.has(rule.shape) })
-      and every rule in shape.field_rules { has_ordered_bounds(rule.check) })
+      and (every rule in shape.field_rules { has_ordered_bounds(rule.check) })
+      and every selector in shape.selectors { has_ordered_bounds(selector.check) })
 
   for rule in shape.link_rules {
     if not by_name.has(rule.shape) { fail :unknown_target(shape.name, rule) }
@@ -133,5 +165,9 @@ fn check_rules(shape: Shape, by_name: Map<Text, Shape>) fails SchemaError {
 
   for rule in shape.field_rules {
     if rule.check.has_empty_range() { fail :empty_range(shape.name, rule.name) }
+  }
+
+  for selector in shape.selectors {
+    if selector.check.has_empty_range() { fail :empty_range(shape.name, selector.name) }
   }
 }

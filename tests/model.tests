@@ -5,9 +5,9 @@ import random
 import shapes { Record, Report, Schema, Shape }
 
 data Link { label: Int, to: Int }
-data Node { score: Int?, links: List<Link> }
+data Node { score: Int?, links: List<Link>, tag: Int? = none }
 data Demand { label: Int, at_least: Size?, kind: Int }  // With no minimum, it's for every link.
-data Kind { least_score: Int?, demands: List<Demand> }
+data Kind { least_score: Int?, demands: List<Demand>, selected_tags: List<Int> = [] }
 data World { nodes: List<Node>, kinds: List<Kind> }
 
 // Links may repeat, lead back to their own node or dangle. Scores are mostly good, so that cycles
@@ -48,6 +48,21 @@ fn draw_mixed_world(seed: u32) -> World {
   world
 }
 
+// Gives most nodes a tag, and has each kind select from none to three of the tags.
+fn World.with_selectors(take self, seed: u32) -> World {
+  var rng = random.new(seed +% 1)
+  tag_count = rng.between(1, 3)
+  for edit node in @nodes {
+    node.tag = if rng.chance(0.05) { none } else { rng.below(tag_count) }
+  }
+
+  for edit kind in @kinds {
+    kind.selected_tags = List.filled_by(rng.below(4), _ => rng.below(tag_count))
+  }
+
+  self
+}
+
 fn Kind.accepts_score(self, node: Node) -> Bool {
   least = @least_score else return true
   node.score is some(score) and score >= least
@@ -86,6 +101,7 @@ fn World.validate(self, seed: u32) -> Report {
   for at, node in @nodes {
     var record = Record("r{at}"), links = copy node.links
     if node.score is some(score) { record = record.field("score", :int(score)) }
+    if node.tag is some(tag) { record = record.field("tag", :int(tag)) }
     rng.shuffle(edit links)
     for link in links { record = record.link("l{link.label}", "r{link.to}") }
     records.push(record)
@@ -94,6 +110,7 @@ fn World.validate(self, seed: u32) -> Report {
   for at, kind in @kinds {
     var shape = Shape("S{at}")
     if kind.least_score is some(least) { shape = shape.field("score", :int_between(least, 9)) }
+    for tag in kind.selected_tags { shape = shape.applies_where("tag", :one_of([:int(tag)])) }
     for demand in kind.demands {
       (label, to) = ("l{demand.label}", "S{demand.kind}")
       shape = if demand.at_least is some(at_least) {
@@ -156,6 +173,18 @@ test "order doesn't change what an explanation says" (seed: u32, order: u32) {
   other = world.validate(order)
   for (node, kind) in world.pairs() {
     expect sorted_words(one, "r{node}", "S{kind}") == sorted_words(other, "r{node}", "S{kind}")
+  }
+}
+
+test "selectors never change a verdict or an explanation" (seed: u32) {
+  world = draw_mixed_world(seed)
+  plain = world.validate(seed)
+  selective = world.with_selectors(seed).validate(seed)
+  for (node, kind) in world.pairs() {
+    (id, shape) = ("r{node}", "S{kind}")
+    expect plain.conforms(id, shape) == selective.conforms(id, shape)
+    expect plain.refusal(id, shape) == selective.refusal(id, shape)
+    expect plain.explain(id, shape) == selective.explain(id, shape)
   }
 }
 
