@@ -93,10 +93,12 @@ fn Report.check_names(self, id: Str, shape: Str) fails LookupError {
   if not @schema.shapes.has(shape) { fail :unknown_shape(shape) }
 }
 
-fn Report.round_of(self, id: Str, shape: Str) -> Size? {
+fn Report.round_of(self, id: Str, shape: Str) -> Size? { @rounds[@candidate_of(id, shape)] }
+
+fn Report.candidate_of(self, id: Str, shape: Str) -> Size {
   record_at = @records.position(id) else panic("the id was checked")
   shape_at = @schema.shapes.position(shape) else panic("the shape's name was checked")
-  @rounds[candidate_at(@schema, record_at, shape_at)]
+  candidate_at(@schema, record_at, shape_at)
 }
 
 // Candidates are numbered record by record, and within a record in the schema's order.

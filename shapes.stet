@@ -1,8 +1,9 @@
 // Validates records that link to one another, even in cycles, against shapes with field checks and
-// minimum counts of links to other shapes.
+// rules for links to other shapes.
 //
 // Make a Schema from Shapes, and pass Records to its `validate`. The Report that it returns has
-// each record's shapes, and explains each refusal. demo/main.stet shows all of that.
+// each record's shapes, and explains each refusal. demo/main.stet shows all of that. Give the
+// shapes selectors, and the report's `audit` says whether the records are valid, and what to mend.
 
 pub module
 
@@ -16,6 +17,7 @@ part schema
 part report
 part refusals
 part traces
+part audits
 part quoting
 part meaning
 part laws

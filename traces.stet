@@ -45,19 +45,19 @@ fn Report.gather(self, take first: Refusal) -> List<Refusal> {
     decreases @rounds.size - at
 
     spec current = found[at]
-    all_cited = found[at].cited()
-    for done, cited in all_cited {
+    all_blamed = found[at].blamed()
+    for done, blamed in all_blamed {
       invariant at < found.size and identical(found[at], current)
       invariant @is_gathered(found) and identical(found[0], old first)
       invariant lists_all_but_first(seen, found) and has_blamed_by(seen, found, at)
-      invariant every pair in all_cited[..done] { seen.has(pair) }
+      invariant every pair in all_blamed[..done] { seen.has(pair) }
 
-      proof blamed_was_refused_earlier(self, current, cited)
+      proof blamed_was_refused_earlier(self, current, blamed)
       spec before = found
-      if seen.add(cited) {
+      if seen.add(blamed) {
         // This rules out the panic below.
-        prove not @has_shape(cited.0, cited.1)
-        next = @find_refusal(cited.0, cited.1) else panic("a shortage cites only refusals")
+        prove not @has_shape(blamed.0, blamed.1)
+        next = @find_refusal(blamed.0, blamed.1) else panic("a shortage cites only refusals")
         proof gathering_goes_on(self, before, at, next)
         found.push(next)
       }
@@ -87,7 +87,7 @@ pub fn Report.explain(self, id: Str, shape: Str) -> Text fails LookupError {
 }
 
 // Returns the id and the shape of each refusal that this one rests on directly.
-fn Refusal.cited(self) -> List<(Text, Text)> {
+fn Refusal.blamed(self) -> List<(Text, Text)> {
   claim every pair: (Text, Text) { result.has(pair) == @blames(pair) }
 
   @causes.flat_map(cause => match cause {
