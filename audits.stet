@@ -20,6 +20,20 @@ pub fn Audit.passed(self) -> Bool {
   @problems.is_empty() and @knock_ons.is_empty() and @strays.is_empty()
 }
 
+Audit is Shown {
+  fn text(self) -> Text {
+    if @passed() { return "passed: {@record_count.with_noun("record")}" }
+
+    var text = "failed: {@problems.size.with_noun("problem")}, "
+    text.add("{@knock_ons.size.with_noun("knock-on")}, {@strays.size.with_noun("stray")}")
+    for refusal in @problems { text.add("\n{refusal}") }
+    for id in @strays { text.add("\nno shape applies to {quoted(id)}") }
+    if not @cited.is_empty() { text.add("\ncited:") }
+    for refusal in @cited { text.add("\n{refusal}") }
+    text
+  }
+}
+
 // Holds each record to the shapes that apply to it.
 pub fn Report.audit(self) -> Audit {
   is_failure = List.filled_by(@rounds.size, candidate => @is_failure_at(candidate))

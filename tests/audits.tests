@@ -54,13 +54,13 @@ fn subjects(refusals: [Refusal]) -> Text {
 
 test "valid records pass an audit, with nothing in its lists" {
   audit = blue_team().audit()
-  expect audit.passed()
+  expect audit.passed() and "{audit}" == "passed: 4 records"
   expect audit == Audit { record_count: 4, problems: [], knock_ons: [], cited: [], strays: [] }
 }
 
 test "no records at all pass an audit" {
   audit = Schema(each(blue_team().shapes, [])).validate([]).audit()
-  expect audit.passed()
+  expect audit.passed() and "{audit}" == "passed: 0 records"
 }
 
 test "a bad age is the one problem, and all that it brings down are knock-ons" {
@@ -72,6 +72,11 @@ test "a bad age is the one problem, and all that it brings down are knock-ons" {
   expect audit.knock_ons[0].round == 1
   expect audit.knock_ons[0].causes.map(cause => "{cause}")
     == [`member needs every link to be to Member; refused: "di"`]
+  expect "{audit}" == """
+    failed: 1 problem, 3 knock-ons, 0 strays
+    "di" is refused as Member:
+      age is 7, but must be an integer from 18 to 120
+    """
 }
 
 test "a team that lists a member who doesn't exist is a problem" {
@@ -79,6 +84,12 @@ test "a team that lists a member who doesn't exist is a problem" {
   directory.add(of_kind("blue", "team").link("member", "cy").link("member", "ghost"))
   audit = directory.audit()
   expect subjects(audit.problems) == "blue as Team" and audit.problems[0].round == 0
+  expect "{audit}" == """
+    failed: 1 problem, 3 knock-ons, 0 strays
+    "blue" is refused as Team:
+      member needs 2 links to Member, but has at most 1; no such record: "ghost"
+      member needs every link to be to Member; no such record: "ghost"
+    """
 }
 
 test "a link to the wrong kind of record is a problem, even beside a link to a failure" {
@@ -89,12 +100,34 @@ test "a link to the wrong kind of record is a problem, even beside a link to a f
   audit = directory.audit()
   expect subjects(audit.problems) == "blue as Team, di as Member"
   expect subjects(audit.cited) == "hq as Member" and audit.strays == ["hq"]
+  expect "{audit}" == """
+    failed: 2 problems, 2 knock-ons, 1 stray
+    "blue" is refused as Team:
+      member needs every link to be to Member; refused: "di", "hq"
+    "di" is refused as Member:
+      age is 7, but must be an integer from 18 to 120
+    no shape applies to "hq"
+    cited:
+    "hq" is refused as Member:
+      age is missing, but must be an integer from 18 to 120
+      team needs 1 link to Team, but has none
+    """
 }
 
 test "a refusal that two problems name is cited once" {
   audit = with_departments(cys_grade: 2).audit()
   expect subjects(audit.problems) == "sales as Dept, legal as Dept"
   expect subjects(audit.cited) == "cy as Boss"
+  expect "{audit}" == """
+    failed: 2 problems, 0 knock-ons, 0 strays
+    "sales" is refused as Dept:
+      head needs 1 link to Boss, but has none; refused: "cy"
+    "legal" is refused as Dept:
+      head needs 1 link to Boss, but has none; refused: "cy"
+    cited:
+    "cy" is refused as Boss:
+      grade is 2, but must be an integer from 5 to 9
+    """
 }
 
 test "a failure is inherited through a shape that applies to nothing" {
@@ -104,6 +137,11 @@ test "a failure is inherited through a shape that applies to nothing" {
   expect subjects(audit.knock_ons)
     == "blue as Team, cy as Member, ed as Member, sales as Dept, legal as Dept"
   expect subjects(audit.problems) == "di as Member" and audit.cited.is_empty()
+  expect "{audit}" == """
+    failed: 1 problem, 5 knock-ons, 0 strays
+    "di" is refused as Member:
+      age is 7, but must be an integer from 18 to 120
+    """
 }
 
 test "an inherited refusal is cited if a problem names it, but the failure behind it isn't" {
@@ -170,6 +208,14 @@ test "a record fails each shape that applies to it once, however many selectors 
 
   audit = report.audit()
   expect subjects(audit.problems) == "a as Staff, a as Named" and audit.strays == ["c"]
+  expect "{audit}" == """
+    failed: 2 problems, 0 knock-ons, 1 stray
+    "a" is refused as Staff:
+      age is missing, but must be an integer
+    "a" is refused as Named:
+      name is missing, but must be text
+    no shape applies to "c"
+    """
 }
 
 fn is_positive(value: Value) -> Bool {
@@ -183,4 +229,34 @@ test "an audit runs no check for a refusal that matters to nobody" {
     Shape("Box").field("kind", exactly("box")).field("size", :custom("positive", is_positive)),
   ]).validate([of_kind("a", "shirt").field("size", :text("XL"))])
   expect report.audit().passed()
+}
+
+test "an audit's counts have commas and singulars, and it leaves out no line" {
+  (count, passed, failed) = each(
+    (1, "passed: 1 record", "failed: 1 problem, 1 knock-on, 1 stray"),
+    (1_200, "passed: 1,200 records", "failed: 1,200 problems, 1,200 knock-ons, 1,200 strays"),
+  )
+  schema =
+    Schema([Shape("S").applies_where("kind", :text).field("kind", :text).every_link("to", to: "S")])
+  expect "{schema.validate(List.filled_by(count, n => of_kind("r{n}", ""))).audit()}" == passed
+
+  var records = List<Record>(), problems = "", strays = "", cited = ""
+  for n in 0..count {
+    records.push(of_kind("k{n}", "").link("to", "p{n}"))
+    records.push(of_kind("p{n}", "").link("to", "s{n}"))
+    records.push(Record("s{n}"))
+    problems.add("\n\"p{n}\" is refused as S:\n  to needs every link to be to S; refused: \"s{n}\"")
+    strays.add("\nno shape applies to \"s{n}\"")
+    cited.add("\n\"s{n}\" is refused as S:\n  kind is missing, but must be text")
+  }
+
+  expect "{schema.validate(records).audit()}" == "{failed}{problems}{strays}\ncited:{cited}"
+}
+
+test "a stray's id can't add a line to an audit" {
+  audit = Schema([]).validate([Record("a\"\u{2028}\npassed: 1 record")]).audit()
+  expect "{audit}".lines() == [
+    "failed: 0 problems, 0 knock-ons, 1 stray",
+    `no shape applies to "a\"\u2028\npassed: 1 record"`,
+  ]
 }
