@@ -1,7 +1,7 @@
 // Runs the layouts that would be slowest for a package that copies, rescans or recurses, checks
 // their answers, and prints their times.
 
-import shapes { Record, Report, Schema, Shape }
+import shapes { Audit, Record, Report, Schema, Shape }
 
 const size = 1_000_000
 
@@ -96,10 +96,79 @@ fn crowded_hub() -> Record {
   hub
 }
 
+fn timed_audit(name: Str, schema: Schema, take records: List<Record>) -> (Audit, Text) {
+  start = Clock.monotonic()
+  audit = timed_validate(name, schema, records).audit()
+  words = "{audit}"
+  elapsed = Clock.monotonic() - start
+  Console.print("  validated, audited and put into words in {elapsed}")
+  confirm(elapsed < 10s, "an audit takes under ten seconds")
+  (audit, words)
+}
+
+fn audit_broken_ring(selected_field: Str) -> (Audit, Text) {
+  shape = Shape("Node")
+    .applies_where(selected_field, :anything)
+    .field("ok", :one_of([:bool(true)]))
+    .every_link("next", to: "Node")
+  var records = List.filled_by(size, at => {
+    Record("n{at}").field("ok", :bool(at < size - 1)).link("next", "n{(at + 1) % size}")
+  })
+
+  records[0].fields["start"] = :bool(true)
+  timed_audit("broken ring selected by {selected_field}", Schema([shape]), records)
+}
+
+const last_refusal = "\"n999999\" is refused as Node:\n  ok is false, but must be true"
+
+fn chain_of_knock_ons() {
+  (_, words) = audit_broken_ring("ok")
+  confirm(
+    words == "failed: 1 problem, 999,999 knock-ons, 0 strays\n{last_refusal}",
+    "knock-ons are only counted",
+  )
+}
+
+fn chain_of_cited() {
+  (audit, words) = audit_broken_ring("start")
+  confirm(
+    words.starts_with("failed: 1 problem, 0 knock-ons, 999,999 strays\n"),
+    "the rest are strays",
+  )
+  confirm(audit.problems[0].id == "n0", "the start is the problem")
+  others = List.filled_by(size - 1, at => "n{at + 1}")
+  confirm(audit.cited.map(refusal => refusal.id) == others, "the rest are cited, in order")
+  confirm(words.count("\n") == 3 * size and words.ends_with(last_refusal), "no line is left out")
+}
+
+// Half of the records are problems that cite one hub, whose refusal names the other half.
+fn many_cite_one() {
+  schema = Schema([
+    Shape("Dept").applies_where("dept", :anything).links("head", at_least: 1, to: "Boss"),
+    Shape("Boss").every_link("aide", to: "Aide"),
+    Shape("Aide").field("grade", :int),
+  ])
+
+  var records = List<Record>(), hub = Record("hub")
+  for at in 0..size / 2 {
+    records.push(Record("d{at}").field("dept", :bool(true)).link("head", "hub"))
+    records.push(Record("a{at}"))
+    hub.add_link("aide", "a{at}")
+  }
+
+  records.push(hub)
+  (audit, _) = timed_audit("many cite one", schema, records)
+  confirm(audit.problems.size == size / 2, "each department is a problem")
+  confirm(audit.cited.size == size / 2 + 1, "the hub and each aide are cited once")
+}
+
 fn main() {
   load_hub("empty hub", Record("hub"))
   load_hub("hub with many fields and labels", crowded_hub())
   sound_ring()
   broken_ring_with_hub()
   twenty_kinds()
+  chain_of_knock_ons()
+  chain_of_cited()
+  many_cite_one()
 }
