@@ -22,6 +22,10 @@ pub fn Audit.passed(self) -> Bool {
 
 Audit is Shown {
   fn text(self) -> Text {
+    claim every refusal in @problems { result.contains("\n{refusal}") }
+    claim every id in @strays { result.contains("\nno shape applies to {quoted(id)}") }
+    claim @passed() or every refusal in @cited { result.contains("\n{refusal}") }
+
     if @passed() { return "passed: {@record_count.with_noun("record")}" }
 
     var text = "failed: {@problems.size.with_noun("problem")}, "
@@ -36,36 +40,77 @@ Audit is Shown {
 
 // Holds each record to the shapes that apply to it.
 pub fn Report.audit(self) -> Audit {
+  claim terminates
+  claim result.record_count == @records.size
+  claim every id: Text {
+    every name: Text { lists(result.problems, id, name) == @is_problem(id, name) }
+  }
+
+  claim every id: Text {
+    every name: Text { lists(result.knock_ons, id, name) == @is_knock_on(id, name) }
+  }
+
+  // Blame never goes in a circle, so only one set of refusals can meet this.
+  claim every id: Text {
+    every name: Text {
+      lists(result.cited, id, name)
+        == (not @is_failure(id, name)
+          and (any_blames(result.problems, id, name) or any_blames(result.cited, id, name)))
+    }
+  }
+
+  claim result.strays == @records.keys().filter(id => @is_stray(id))
+  claim @gives_in_order(result.problems)
+    and @gives_in_order(result.knock_ons)
+    and @gives_in_order(result.cited)
+
+  proof numbering_is_one_to_one(self)
   is_failure = List.filled_by(@rounds.size, candidate => @is_failure_at(candidate))
   late = @refused_after_round_0()
   is_inherited = @mark_inherited(late, is_failure)
   is_problem = List.filled_by(@rounds.size, at => is_failure[at] and not is_inherited[at])
   is_knock_on = List.filled_by(@rounds.size, at => is_failure[at] and is_inherited[at])
   is_cited = @mark_cited(late, is_failure, is_problem)
-  Audit {
-    record_count: @records.size,
-    problems: @marked_refusals(is_problem),
-    knock_ons: @marked_refusals(is_knock_on),
-    cited: @marked_refusals(is_cited),
-    strays: @strays(),
-  }
+
+  problems = @marked_refusals(is_problem)
+  knock_ons = @marked_refusals(is_knock_on)
+  cited = @marked_refusals(is_cited)
+  proof citing_carries_over(self, late, is_failure, is_problem, is_cited, problems, cited)
+  Audit { record_count: @records.size, problems, knock_ons, cited, strays: @strays() }
 }
 
 fn Report.is_failure_at(self, candidate: Size) -> Bool {
+  proved require candidate < @rounds.size
+  claim result == @is_failure(@id_at(candidate), @name_at(candidate))
+
+  proof candidate_has_names(self, candidate)
   @rounds[candidate] is not none and @shape_at(candidate).applies_to(@record_at(candidate))
 }
 
 fn Report.strays(self) -> List<Text> {
-  @records.filter_map((id, record) => {
-    if @schema.shapes.any((_, shape) => shape.applies_to(record)) { none } else { id }
-  })
+  claim result == @records.keys().filter(id => @is_stray(id))
+
+  @records.filter_map((id, record) => if @schema.applies_to(record) { none } else { id })
+}
+
+fn Schema.applies_to(self, record: Record) -> Bool {
+  claim result == any _, shape in @shapes { is_selected(record, shape) }
+
+  @shapes.any((_, shape) => shape.applies_to(record))
 }
 
 // Returns the only candidates that can blame others. Earlier rounds come first, so each comes after
 // any of them that it blames.
 fn Report.refused_after_round_0(self) -> List<Size> {
+  claim @has_late_in_order(result)
+
   var late = List<Size>()
   for candidate, verdict in @rounds {
+    invariant every listed in late { @is_late(listed) }
+    invariant every done in 0..candidate {
+      if @is_late(done) { late.has(done) }
+    }
+
     if verdict is some(round) and round > 0 { late.push(candidate) }
   }
 
@@ -75,8 +120,18 @@ fn Report.refused_after_round_0(self) -> List<Size> {
 
 // A refusal of round 0 has no refused links, so it's never inherited.
 fn Report.mark_inherited(self, late: [Size], is_failure: [Bool]) -> List<Bool> {
+  proved require @has_late_in_order(late) and @marks_failures(is_failure)
+  claim result.size == @rounds.size
+  claim every candidate, marked in result { marked == @is_inherited_at(candidate) }
+
+  proof only_late_are_inherited(self)
   var is_inherited = List.filled(@rounds.size, false)
-  for candidate in late {
+  for at, candidate in late {
+    invariant is_inherited.size == @rounds.size
+    invariant every other in 0..@rounds.size {
+      is_inherited[other] == (@is_inherited_at(other) and late[..at].has(other))
+    }
+
     is_inherited[candidate] = @inherits(candidate, is_failure, is_inherited)
   }
 
@@ -86,36 +141,135 @@ fn Report.mark_inherited(self, late: [Size], is_failure: [Bool]) -> List<Bool> {
 // This goes by the rules and not by the refusal's causes, since most of these refusals are in no
 // list and needn't be built. A rule that isn't a cause is met by the links that remained.
 fn Report.inherits(self, candidate: Size, is_failure: [Bool], is_inherited: [Bool]) -> Bool {
+  proved require @is_late(candidate) and @marks_failures(is_failure)
+  proved require @marks_inherited_before(is_inherited, @rounds[candidate] else 0)
+  claim result == @is_inherited_at(candidate)
+
+  proof candidate_has_names(self, candidate)
   record = @record_at(candidate)
   shape = @shape_at(candidate)
   round = @round_at(candidate)
   shape.field_rules.all(rule => rule.accepts(record)) and shape.link_rules.all(rule => {
-    counted = targets_of(@schema, @records, record, rule).count(target => {
-      was_refused = @rounds[target] is some(earlier) and earlier < round
-      not was_refused or is_failure[target] or is_inherited[target]
-    })
-
-    counted >= rule.needed_of(record)
+    @count_excused(record, rule, round, is_failure, is_inherited) >= rule.needed_of(record)
   })
+}
+
+// Counts a rule's links that remained when the round began, or are to failures or inherited
+// refusals.
+fn Report.count_excused(
+  self,
+  record: Record,
+  rule: LinkRule,
+  round: Size,
+  is_failure: [Bool],
+  is_inherited: [Bool],
+) -> Size {
+  proved require @marks_failures(is_failure) and @marks_inherited_before(is_inherited, round)
+  proved require @schema.shapes.has(rule.shape)
+  claim result == linked(record, rule.label).count(to => {
+    @had_shape(to, rule.shape, round)
+      or @is_failure(to, rule.shape)
+      or @is_inherited_before(to, rule.shape, round)
+  })
+
+  record.linked_ids(rule.label)
+    .count(to => @is_excused(to, rule.shape, round, is_failure, is_inherited))
+}
+
+fn Report.is_excused(
+  self,
+  id: Str,
+  shape: Str,
+  round: Size,
+  is_failure: [Bool],
+  is_inherited: [Bool],
+) -> Bool {
+  proved require @marks_failures(is_failure) and @marks_inherited_before(is_inherited, round)
+  proved require @schema.shapes.has(shape)
+  claim result
+    == (@had_shape(id, shape, round)
+      or @is_failure(id, shape)
+      or @is_inherited_before(id, shape, round))
+
+  if not @records.has(id) { return false }
+  proof names_have_candidate(self, id, shape)
+  target = @candidate_of(id, shape)
+  was_refused = @rounds[target] is some(earlier) and earlier < round
+  not was_refused or is_failure[target] or is_inherited[target]
 }
 
 // Later rounds go first, so a candidate is reached after all that could cite it.
 fn Report.mark_cited(self, late: [Size], is_failure: [Bool], is_problem: [Bool]) -> List<Bool> {
+  proved require @has_late_in_order(late)
+  proved require is_failure.size == @rounds.size and is_problem.size == @rounds.size
+  claim @cites_only_blamed(result, is_failure, is_problem)
+  claim @cites_all_blamed(result, is_failure, is_problem, late)
+
   var is_cited = List.filled(@rounds.size, false)
-  for candidate in reverse late {
-    if not is_problem[candidate] and not is_cited[candidate] { continue }
-    for (id, shape) in @refusal_at(candidate).blamed() {
-      blamed = @candidate_of(id, shape)
-      if not is_failure[blamed] { is_cited[blamed] = true }
+  for at, candidate in reverse late {
+    invariant @cites_only_blamed(is_cited, is_failure, is_problem)
+    invariant @cites_all_blamed(is_cited, is_failure, is_problem, late[at..])
+
+    if is_problem[candidate] or is_cited[candidate] {
+      proof blame_goes_back(self, candidate)
+      @cite_blamed(edit is_cited, candidate, is_failure)
     }
   }
 
   is_cited
 }
 
+fn Report.cite_blamed(self, edit is_cited: [Bool], candidate: Size, is_failure: [Bool]) {
+  proved require candidate < @rounds.size
+  proved require is_cited.size == @rounds.size and is_failure.size == @rounds.size
+  claim every other in 0..@rounds.size {
+    is_cited[other]
+      == ((old is_cited)[other] or (@blames_at(candidate, other) and not is_failure[other]))
+  }
+
+  all_blamed = @blamed_by(candidate)
+  for done, blamed in all_blamed {
+    invariant every other in 0..@rounds.size {
+      is_cited[other]
+        == ((old is_cited)[other] or (all_blamed[..done].has(other) and not is_failure[other]))
+    }
+
+    if not is_failure[blamed] { is_cited[blamed] = true }
+  }
+}
+
+fn Report.blamed_by(self, candidate: Size) -> List<Size> {
+  proved require candidate < @rounds.size
+  claim every other in 0..@rounds.size { result.has(other) == @blames_at(candidate, other) }
+
+  refusal = @refusal_at(candidate)
+  blamed = refusal.blamed()
+  proof numbering_is_one_to_one(self)
+  prove every other in 0..@rounds.size {
+    blamed.has((@id_at(other), @name_at(other))) == @blames_at(candidate, other)
+  } by {
+    blame_follows_rounds(self, refusal, @id_at(other), @name_at(other))
+  }
+
+  blamed.map(((id, shape)) => @candidate_of(id, shape))
+}
+
 fn Report.marked_refusals(self, is_marked: [Bool]) -> List<Refusal> {
+  proved require is_marked.size == @rounds.size
+  claim @gives_in_order(result) and @lists_marked(result, is_marked)
+
+  proof numbering_is_one_to_one(self)
   var refusals = List<Refusal>()
   for candidate, marked in is_marked {
+    invariant @gives_in_order(refusals)
+    invariant every refusal in refusals {
+      0 <= @number(refusal) < candidate and is_marked[@number(refusal)]
+    }
+
+    invariant every done in 0..candidate {
+      if is_marked[done] { lists(refusals, @id_at(done), @name_at(done)) }
+    }
+
     if marked { refusals.push(@refusal_at(candidate)) }
   }
 
@@ -123,6 +277,11 @@ fn Report.marked_refusals(self, is_marked: [Bool]) -> List<Refusal> {
 }
 
 fn Report.refusal_at(self, candidate: Size) -> Refusal {
+  proved require candidate < @rounds.size
+  claim result.id == @id_at(candidate) and result.shape == @name_at(candidate)
+  claim @is_faithful(result) and @number(result) == candidate
+
+  proof candidate_has_names(self, candidate)
   id = @records.key_at(candidate / @schema.shapes.size)
   shape = @schema.shapes.key_at(candidate % @schema.shapes.size)
   @find_refusal(id, shape) else panic("the candidate was refused")

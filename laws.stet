@@ -131,6 +131,100 @@ pub spec fn has_rules_of(one: Schema, other: Schema) -> Bool {
   }
 }
 
+// An audit passes exactly when every record has a shape that applies to it, and has all that do.
+pub proof fn audit_passes_just_valid_records(report: Report) {
+  claim if report.audit() returns audit { audit.passed() == is_valid(report) }
+
+  if report.audit() returns audit {
+    if audit.problems.first() is some(first) { prove report.is_failure(first.id, first.shape) }
+    if audit.knock_ons.first() is some(first) { prove report.is_failure(first.id, first.shape) }
+    if audit.strays.first() is some(first) { prove report.is_stray(first) }
+    prove every id, _ in report.records {
+      if report.is_stray(id) { audit.strays.has(id) }
+    }
+
+    prove every id, _ in report.records {
+      every name, _ in report.schema.shapes {
+        if report.is_failure(id, name) {
+          lists(audit.problems, id, name) or lists(audit.knock_ons, id, name)
+        }
+      }
+    }
+  }
+}
+
+pub spec fn is_valid(report: Report) -> Bool {
+  every id, record in report.records {
+    (any _, shape in report.schema.shapes { is_selected(record, shape) })
+      and every name, shape in report.schema.shapes {
+        if is_selected(record, shape) { report.has_shape(id, name) }
+      }
+  }
+}
+
+// A refusal is inherited just if each of its causes is a shortage that would be met by counting,
+// beside the links that remained, each refused link whose own refusal is a failure or is inherited.
+pub proof fn inheritance_goes_by_causes(report: Report, refusal: Refusal) {
+  require report.bears_out(refusal), report.is_complete(refusal)
+  claim report.is_inherited(refusal.id, refusal.shape) == every cause in refusal.causes {
+    cause is :shortage(shortage) and would_be_met(report, report.records[refusal.id], shortage)
+  }
+
+  record = report.records[refusal.id]
+  shape = report.schema.shapes[refusal.shape]
+  prove round_after(report, refusal.id, refusal.shape) - 1 == refusal.round
+  prove every cause in refusal.causes {
+    if cause is :shortage(shortage) {
+      would_be_met(report, record, shortage)
+        == report.is_met_if_excused(record, shortage.rule, refusal.round)
+    }
+  } by {
+    if cause is :shortage(shortage) {
+      excused_add_up(
+        report,
+        linked(record, shortage.rule.label),
+        shortage.rule.shape,
+        refusal.round,
+      )
+    }
+  }
+
+  prove every rule in shape.link_rules {
+    report.is_met_if_excused(record, rule, refusal.round)
+      or report.was_short(record, rule, refusal.round)
+  }
+
+  prove every rule in shape.link_rules {
+    if report.was_short(record, rule, refusal.round) {
+      any cause in refusal.causes { cause is :shortage(shortage) and shortage.rule == rule }
+    }
+  }
+
+  prove passes_fields(record, shape) == every cause in refusal.causes { cause is :shortage(_) }
+  prove report.is_inherited(refusal.id, refusal.shape)
+    == (passes_fields(record, shape)
+      and every rule in shape.link_rules { report.is_met_if_excused(record, rule, refusal.round) })
+}
+
+pub spec fn would_be_met(report: Report, record: Record, shortage: Shortage) -> Bool {
+  shape = shortage.rule.shape
+  restored =
+    shortage.refused.count(id => report.is_failure(id, shape) or report.is_inherited(id, shape))
+  shortage.remaining.size + restored >= needed(record, shortage.rule)
+}
+
+// Each failure is a problem, or is a knock-on whose trace reaches a problem.
+pub proof fn no_failure_is_hidden(report: Report, id: Str, name: Str) {
+  require report.is_failure(id, name)
+  claim if report.audit() returns audit and report.trace(id, name) returns trace {
+    lists(audit.problems, id, name)
+      or (lists(audit.knock_ons, id, name)
+        and any refusal in trace { lists(audit.problems, refusal.id, refusal.shape) })
+  }
+
+  if report.trace(id, name) returns trace { trace_reaches_a_problem(report, trace, 0) }
+}
+
 // Adding a link in place makes the very record that `link` returns.
 pub proof fn add_link_agrees_with_link(record: Record, label: Str, to: Str) {
   claim identical(edited_by_add_link(record, label, to), record.link(label, to))

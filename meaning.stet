@@ -218,6 +218,64 @@ pub spec fn has_later_rounds_first(trace: [Refusal]) -> Bool {
   }
 }
 
+// Whether a record is refused a shape that applies to it.
+pub spec fn Report.is_failure(self, id: Str, name: Str) -> Bool {
+  record = @records.get(id) else return false
+  shape = @schema.shapes.get(name) else return false
+  is_selected(record, shape) and not @has_shape(id, name)
+}
+
+// Whether a record is refused a shape that it would have met in that round, had its links to
+// failures and to inherited refusals counted too.
+pub spec fn Report.is_inherited(self, id: Str, name: Str) -> Bool {
+  @is_inherited_before(id, name, round_after(self, id, name))
+}
+
+spec fn Report.is_inherited_before(self, id: Str, name: Str, later_round: Int) -> Bool {
+  decreases later_round
+
+  record = @records.get(id) else return false
+  shape = @schema.shapes.get(name) else return false
+  round = round_after(self, id, name) - 1
+  if not 0 <= round < later_round { return false }
+  passes_fields(record, shape) and every rule in shape.link_rules {
+    needed(record, rule) <= linked(record, rule.label).count(to => {
+      @had_shape(to, rule.shape, round)
+        or @is_failure(to, rule.shape)
+        or @is_inherited_before(to, rule.shape, round)
+    })
+  }
+}
+
+pub spec fn Report.is_problem(self, id: Str, name: Str) -> Bool {
+  @is_failure(id, name) and not @is_inherited(id, name)
+}
+
+pub spec fn Report.is_knock_on(self, id: Str, name: Str) -> Bool {
+  @is_failure(id, name) and @is_inherited(id, name)
+}
+
+pub spec fn Report.is_stray(self, id: Str) -> Bool {
+  @records.get(id) is some(record)
+    and every _, shape in @schema.shapes { not is_selected(record, shape) }
+}
+
+pub spec fn lists(refusals: [Refusal], id: Str, name: Str) -> Bool {
+  any refusal in refusals { refusal.id == id and refusal.shape == name }
+}
+
+pub spec fn any_blames(refusals: [Refusal], id: Text, name: Text) -> Bool {
+  any refusal in refusals { refusal.blames((id, name)) }
+}
+
+// Whether these are the report's own refusals, each once, in the records' order and then the
+// schema's.
+pub spec fn Report.gives_in_order(self, refusals: [Refusal]) -> Bool {
+  (every refusal in refusals { @is_faithful(refusal) }) and every at in 0..refusals.size {
+    every above in 0..at { @number(refusals[above]) < @number(refusals[at]) }
+  }
+}
+
 spec fn is_settled(schema: Schema, records: Map<Text, Record>, rounds: [Size?]) -> Bool {
   rounds.size == records.size * schema.shapes.size and every id, _ in records {
     every name, _ in schema.shapes { has_grounds(schema, records, rounds, id, name) }

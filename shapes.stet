@@ -23,4 +23,5 @@ part meaning
 part laws
 part proofs/report
 part proofs/traces
+part proofs/audits
 part proofs/laws

@@ -1,0 +1,349 @@
+// Terms and lemmas for the proof that an audit's marks on numbered candidates say just what
+// meaning.stet says of records and shapes.
+
+part of shapes
+
+spec fn Report.id_at(self, candidate: Int) -> Text {
+  opaque
+  if record_of(@schema, @records, candidate) is none { return "" }
+  @records.key_at(candidate / @schema.shapes.size)
+}
+
+spec fn Report.name_at(self, candidate: Int) -> Text {
+  opaque
+  if shape_of(@schema, candidate) is none { return "" }
+  @schema.shapes.key_at(candidate % @schema.shapes.size)
+}
+
+proof fn candidate_has_names(report: Report, candidate: Int) {
+  require 0 <= candidate < report.rounds.size
+
+  spec id = report.id_at(candidate)
+  spec name = report.name_at(candidate)
+  claim report.records.position(id) == candidate / report.schema.shapes.size
+  claim report.schema.shapes.position(name) == candidate % report.schema.shapes.size
+  claim number_of(report.schema, report.records, id, name) == candidate
+}
+
+proof fn names_have_candidate(report: Report, id: Str, name: Str) {
+  require report.records.has(id), report.schema.shapes.has(name)
+
+  spec candidate = number_of(report.schema, report.records, id, name)
+  claim 0 <= candidate < report.rounds.size
+  claim report.id_at(candidate) == id and report.name_at(candidate) == name
+}
+
+proof fn numbering_is_one_to_one(report: Report) {
+  claim every candidate in 0..report.rounds.size {
+    number_of(report.schema, report.records, report.id_at(candidate), report.name_at(candidate))
+      == candidate
+  } by {
+    candidate_has_names(report, candidate)
+  }
+
+  claim every id: Text {
+    every name: Text {
+      if report.records.has(id) and report.schema.shapes.has(name) {
+        candidate = number_of(report.schema, report.records, id, name)
+        0 <= candidate < report.rounds.size
+          and report.id_at(candidate) == id
+          and report.name_at(candidate) == name
+      }
+    }
+  } by {
+    names_have_candidate(report, id, name)
+  }
+}
+
+spec fn Report.is_marked(self, marks: [Bool], id: Str, name: Str) -> Bool {
+  marks.get(number_of(@schema, @records, id, name)) else false
+}
+
+spec fn Report.lists_marked(self, refusals: [Refusal], marks: [Bool]) -> Bool {
+  marks.size == @rounds.size and every id: Text {
+    every name: Text { lists(refusals, id, name) == @is_marked(marks, id, name) }
+  }
+}
+
+spec fn Report.is_late(self, candidate: Int) -> Bool {
+  0 <= candidate < @rounds.size and @rounds[candidate] is some(round) and round > 0
+}
+
+spec fn Report.has_late_in_order(self, late: [Size]) -> Bool {
+  (every candidate in late { @is_late(candidate) })
+    and (every candidate in 0..@rounds.size {
+      if @is_late(candidate) { late.has(candidate) }
+    })
+    and every at in 0..late.size {
+      every before in 0..at { (@rounds[late[before]] else 0) <= (@rounds[late[at]] else 0) }
+    }
+}
+
+spec fn Report.marks_failures(self, marks: [Bool]) -> Bool {
+  marks.size == @rounds.size and every candidate, marked in marks {
+    marked == @is_failure(@id_at(candidate), @name_at(candidate))
+  }
+}
+
+spec fn Report.is_inherited_at(self, candidate: Int) -> Bool {
+  opaque
+  @is_inherited(@id_at(candidate), @name_at(candidate))
+}
+
+// Whether the marks are right for the candidates that were refused before a round.
+spec fn Report.marks_inherited_before(self, marks: [Bool], round: Int) -> Bool {
+  marks.size == @rounds.size and every candidate, marked in marks {
+    if not withdrawal.stood(@rounds, candidate, round) { marked == @is_inherited_at(candidate) }
+  }
+}
+
+// An inherited refusal broke a rule, which a refused link would have met.
+proof fn inherited_has_a_source(report: Report, id: Str, name: Str) {
+  require report.is_inherited(id, name)
+
+  spec round = round_after(report, id, name) - 1
+  claim report.records.has(id) and report.schema.shapes.has(name)
+  claim any rule in report.schema.shapes[name].link_rules {
+    report.was_short(report.records[id], rule, round)
+      and any to in linked(report.records[id], rule.label) {
+        not report.had_shape(to, rule.shape, round)
+          and report.records.has(to)
+          and (report.is_failure(to, rule.shape) or report.is_inherited(to, rule.shape))
+      }
+  }
+
+  refused_broke_a_rule(report, id, name, round)
+}
+
+proof fn only_late_are_inherited(report: Report) {
+  claim every candidate in 0..report.rounds.size {
+    if report.is_inherited_at(candidate) { report.is_late(candidate) }
+  } by {
+    candidate_has_names(report, candidate)
+    inherited_has_a_source(report, report.id_at(candidate), report.name_at(candidate))
+    numbering_is_one_to_one(report)
+  }
+}
+
+// Whether the refusal of a record as a shape blames that of another, going by the rounds alone.
+spec fn Report.rests_on(self, id: Str, name: Str, to: Str, target: Str) -> Bool {
+  opaque
+  record = @records.get(id) else return false
+  shape = @schema.shapes.get(name) else return false
+  round = round_after(self, id, name) - 1
+  @records.has(to) and not @had_shape(to, target, round) and any rule in shape.link_rules {
+    rule.shape == target and @was_short(record, rule, round) and linked(record, rule.label).has(to)
+  }
+}
+
+proof fn blame_follows_rounds(report: Report, refusal: Refusal, to: Text, target: Text) {
+  require report.is_faithful(refusal)
+  claim refusal.blames((to, target)) == report.rests_on(refusal.id, refusal.shape, to, target)
+}
+
+spec fn Report.blames_at(self, candidate: Int, other: Int) -> Bool {
+  opaque
+  @rests_on(@id_at(candidate), @name_at(candidate), @id_at(other), @name_at(other))
+}
+
+proof fn blame_goes_back(report: Report, candidate: Int) {
+  require 0 <= candidate < report.rounds.size
+  claim every other in 0..report.rounds.size {
+    if report.blames_at(candidate, other) {
+      (report.rounds[other] else 0) < (report.rounds[candidate] else 0)
+    }
+  } by {
+    candidate_has_names(report, candidate)
+    candidate_has_names(report, other)
+  }
+}
+
+spec fn Report.cites_only_blamed(
+  self,
+  is_cited: [Bool],
+  is_failure: [Bool],
+  is_problem: [Bool],
+) -> Bool {
+  count = @rounds.size
+  is_cited.size == count
+    and is_failure.size == count
+    and is_problem.size == count
+    and every other in 0..count {
+      if is_cited[other] {
+        not is_failure[other] and any candidate in 0..count {
+          (is_problem[candidate] or is_cited[candidate]) and @blames_at(candidate, other)
+        }
+      }
+    }
+}
+
+// Whether nothing is missing that one of the candidates that are done should cite.
+spec fn Report.cites_all_blamed(
+  self,
+  is_cited: [Bool],
+  is_failure: [Bool],
+  is_problem: [Bool],
+  done: [Size],
+) -> Bool {
+  count = @rounds.size
+  is_cited.size == count
+    and is_failure.size == count
+    and is_problem.size == count
+    and every candidate in done {
+      if candidate < count and (is_problem[candidate] or is_cited[candidate]) {
+        every other in 0..count {
+          if @blames_at(candidate, other) { is_failure[other] or is_cited[other] }
+        }
+      }
+    }
+}
+
+proof fn blame_carries_over(
+  report: Report,
+  refusals: [Refusal],
+  marks: [Bool],
+  id: Text,
+  name: Text,
+) {
+  require report.gives_in_order(refusals), report.lists_marked(refusals, marks)
+
+  spec other = number_of(report.schema, report.records, id, name)
+  claim if any_blames(refusals, id, name) {
+    other >= 0
+      and any candidate in 0..marks.size { marks[candidate] and report.blames_at(candidate, other) }
+  }
+
+  claim every candidate in 0..marks.size {
+    if other >= 0 and marks[candidate] and report.blames_at(candidate, other) {
+      any_blames(refusals, id, name)
+    }
+  } by {
+    candidate_has_names(report, candidate)
+    names_have_candidate(report, id, name)
+    prove lists(refusals, report.id_at(candidate), report.name_at(candidate))
+  }
+
+  prove every refusal in refusals {
+    refusal.blames((id, name)) == report.rests_on(refusal.id, refusal.shape, id, name)
+  } by {
+    blame_follows_rounds(report, refusal, id, name)
+  }
+
+  prove every refusal in refusals {
+    if refusal.blames((id, name)) {
+      other >= 0
+        and 0 <= report.number(refusal) < marks.size
+        and marks[report.number(refusal)]
+        and report.blames_at(report.number(refusal), other)
+    }
+  } by {
+    blamed_was_refused_earlier(report, refusal, (id, name))
+    prove lists(refusals, refusal.id, refusal.shape)
+    names_have_candidate(report, id, name)
+    names_have_candidate(report, refusal.id, refusal.shape)
+  }
+}
+
+proof fn citing_carries_over(
+  report: Report,
+  late: [Size],
+  is_failure: [Bool],
+  is_problem: [Bool],
+  is_cited: [Bool],
+  problems: [Refusal],
+  cited: [Refusal],
+) {
+  require report.has_late_in_order(late), report.marks_failures(is_failure)
+  require report.cites_only_blamed(is_cited, is_failure, is_problem)
+  require report.cites_all_blamed(is_cited, is_failure, is_problem, late)
+  require report.gives_in_order(problems), report.lists_marked(problems, is_problem)
+  require report.gives_in_order(cited), report.lists_marked(cited, is_cited)
+  claim every id: Text {
+    every name: Text {
+      lists(cited, id, name)
+        == (not report.is_failure(id, name)
+          and (any_blames(problems, id, name) or any_blames(cited, id, name)))
+    }
+  } by {
+    blame_carries_over(report, problems, is_problem, id, name)
+    blame_carries_over(report, cited, is_cited, id, name)
+    if report.records.has(id) and report.schema.shapes.has(name) {
+      names_have_candidate(report, id, name)
+    }
+  }
+
+  prove every candidate in 0..report.rounds.size {
+    every other in 0..report.rounds.size {
+      if report.blames_at(candidate, other) { late.has(candidate) }
+    }
+  } by {
+    blame_goes_back(report, candidate)
+  }
+}
+
+proof fn inherited_blames_a_source(report: Report, refusal: Refusal) {
+  require report.is_faithful(refusal), report.is_inherited(refusal.id, refusal.shape)
+  claim any subject: (Text, Text) {
+    refusal.blames(subject)
+      and (report.is_failure(subject.0, subject.1) or report.is_inherited(subject.0, subject.1))
+  }
+
+  inherited_has_a_source(report, refusal.id, refusal.shape)
+  record = report.records[refusal.id]
+  prove round_after(report, refusal.id, refusal.shape) - 1 == refusal.round
+  prove every rule in report.schema.shapes[refusal.shape].link_rules {
+    every to in linked(record, rule.label) {
+      if report.was_short(record, rule, refusal.round)
+          and report.records.has(to)
+          and not report.had_shape(to, rule.shape, refusal.round) {
+        refusal.blames((to, rule.shape))
+      }
+    }
+  } by {
+    blame_follows_rounds(report, refusal, to, rule.shape)
+  }
+}
+
+proof fn trace_reaches_a_problem(report: Report, trace: [Refusal], at: Int) {
+  require 0 <= at < trace.size, has_blamed_further_down(trace)
+  require every refusal in trace { report.is_faithful(refusal) }
+  require report.is_failure(trace[at].id, trace[at].shape)
+    or report.is_inherited(trace[at].id, trace[at].shape)
+  claim any refusal in trace { report.is_problem(refusal.id, refusal.shape) }
+  decreases trace.size - at
+
+  if not report.is_inherited(trace[at].id, trace[at].shape) { return }
+  inherited_blames_a_source(report, trace[at])
+  prove every below in at + 1..trace.size {
+    if report.is_failure(trace[below].id, trace[below].shape)
+        or report.is_inherited(trace[below].id, trace[below].shape) {
+      any refusal in trace { report.is_problem(refusal.id, refusal.shape) }
+    }
+  } by {
+    trace_reaches_a_problem(report, trace, below)
+  }
+}
+
+spec fn Report.count_excused_ids(self, ids: [Text], shape: Str, round: Int) -> Int {
+  ids.count(to => {
+    @had_shape(to, shape, round) or @is_failure(to, shape) or @is_inherited_before(to, shape, round)
+  })
+}
+
+spec fn Report.is_met_if_excused(self, record: Record, rule: LinkRule, round: Int) -> Bool {
+  needed(record, rule) <= @count_excused_ids(linked(record, rule.label), rule.shape, round)
+}
+
+proof fn excused_add_up(report: Report, ids: [Text], shape: Str, round: Int) {
+  require round >= 0
+  claim report.count_excused_ids(ids, shape, round)
+    == ids.filter(id => report.had_shape(id, shape, round)).size
+      + ids
+        .filter(id => report.records.has(id) and not report.had_shape(id, shape, round))
+        .count(id => report.is_failure(id, shape) or report.is_inherited(id, shape))
+
+  last = ids.last() else return
+  excused_add_up(report, ids[..ids.size - 1], shape, round)
+  prove report.had_shape(last, shape, round)
+    or report.is_inherited_before(last, shape, round) == report.is_inherited(last, shape)
+}
