@@ -53,6 +53,8 @@ fn is_product(value: Value, catalog: Report) -> Bool {
 fn main() {
   catalog = Schema([Shape("Product")]).validate([Record("bolt")])
   shape = Shape("Order")
+    .applies_where("count", :custom("small when squared", has_small_square))
+    .applies_where("count", :custom("quick to fall", falls_quickly))
     .field("count", :custom("a multiple of 5", is_multiple(_, 5)))
     .field("count", :custom("small when squared", has_small_square))
     .field("count", :custom("quick to fall", falls_quickly))
@@ -60,7 +62,9 @@ fn main() {
     .field("item", :custom("other than text", is_refused_by(_, :text)))
     .field("item", :custom("a product", is_product(_, catalog)))
   order = Record("a").field("count", :int(7)).field("item", :text("nut"))
-  Console.print(Schema([shape]).validate([order]).explain("a", "Order"))
+  report = Schema([shape]).validate([order])
+  Console.print(report.explain("a", "Order"))
+  Console.print("{report.audit()}")
 }
 END
 
@@ -74,4 +78,6 @@ diff - printed <<'END'
   count is 7, but must be a power of two
   item is "nut", but must be other than text
   item is "nut", but must be a product
+failed: 0 problems, 0 knock-ons, 1 stray
+no shape applies to "a"
 END
