@@ -83,17 +83,16 @@ fn Report.is_failure_at(self, candidate: Size) -> Bool {
   proved require candidate < @rounds.size
   claim result == @is_failure(@id_at(candidate), @name_at(candidate))
 
-  proof candidate_has_names(self, candidate)
   @rounds[candidate] is not none and @shape_at(candidate).applies_to(@record_at(candidate))
 }
 
 fn Report.strays(self) -> List<Text> {
   claim result == @records.keys().filter(id => @is_stray(id))
 
-  @records.filter_map((id, record) => if @schema.applies_to(record) { none } else { id })
+  @records.filter_map((id, record) => if @schema.covers(record) { none } else { id })
 }
 
-fn Schema.applies_to(self, record: Record) -> Bool {
+fn Schema.covers(self, record: Record) -> Bool {
   claim result == any _, shape in @shapes { is_selected(record, shape) }
 
   @shapes.any((_, shape) => shape.applies_to(record))
@@ -127,7 +126,6 @@ fn Report.mark_inherited(self, late: [Size], is_failure: [Bool]) -> List<Bool> {
   proof only_late_are_inherited(self)
   var is_inherited = List.filled(@rounds.size, false)
   for at, candidate in late {
-    invariant is_inherited.size == @rounds.size
     invariant every other in 0..@rounds.size {
       is_inherited[other] == (@is_inherited_at(other) and late[..at].has(other))
     }
@@ -207,7 +205,10 @@ fn Report.mark_cited(self, late: [Size], is_failure: [Bool], is_problem: [Bool])
 
   var is_cited = List.filled(@rounds.size, false)
   for at, candidate in reverse late {
+    // Each mark has a problem or a cited refusal behind it.
     invariant @cites_only_blamed(is_cited, is_failure, is_problem)
+
+    // Those that were skipped stay unmarked, since blame only goes to earlier rounds.
     invariant @cites_all_blamed(is_cited, is_failure, is_problem, late[at..])
 
     if is_problem[candidate] or is_cited[candidate] {
@@ -261,7 +262,6 @@ fn Report.marked_refusals(self, is_marked: [Bool]) -> List<Refusal> {
   proof numbering_is_one_to_one(self)
   var refusals = List<Refusal>()
   for candidate, marked in is_marked {
-    invariant @gives_in_order(refusals)
     invariant every refusal in refusals {
       0 <= @number(refusal) < candidate and is_marked[@number(refusal)]
     }
@@ -281,7 +281,6 @@ fn Report.refusal_at(self, candidate: Size) -> Refusal {
   claim result.id == @id_at(candidate) and result.shape == @name_at(candidate)
   claim @is_faithful(result) and @number(result) == candidate
 
-  proof candidate_has_names(self, candidate)
   id = @records.key_at(candidate / @schema.shapes.size)
   shape = @schema.shapes.key_at(candidate % @schema.shapes.size)
   @find_refusal(id, shape) else panic("the candidate was refused")

@@ -170,40 +170,7 @@ pub proof fn inheritance_goes_by_causes(report: Report, refusal: Refusal) {
     cause is :shortage(shortage) and would_be_met(report, report.records[refusal.id], shortage)
   }
 
-  record = report.records[refusal.id]
-  shape = report.schema.shapes[refusal.shape]
-  prove round_after(report, refusal.id, refusal.shape) - 1 == refusal.round
-  prove every cause in refusal.causes {
-    if cause is :shortage(shortage) {
-      would_be_met(report, record, shortage)
-        == report.is_met_if_excused(record, shortage.rule, refusal.round)
-    }
-  } by {
-    if cause is :shortage(shortage) {
-      excused_add_up(
-        report,
-        linked(record, shortage.rule.label),
-        shortage.rule.shape,
-        refusal.round,
-      )
-    }
-  }
-
-  prove every rule in shape.link_rules {
-    report.is_met_if_excused(record, rule, refusal.round)
-      or report.was_short(record, rule, refusal.round)
-  }
-
-  prove every rule in shape.link_rules {
-    if report.was_short(record, rule, refusal.round) {
-      any cause in refusal.causes { cause is :shortage(shortage) and shortage.rule == rule }
-    }
-  }
-
-  prove passes_fields(record, shape) == every cause in refusal.causes { cause is :shortage(_) }
-  prove report.is_inherited(refusal.id, refusal.shape)
-    == (passes_fields(record, shape)
-      and every rule in shape.link_rules { report.is_met_if_excused(record, rule, refusal.round) })
+  causes_match_rules(report, refusal)
 }
 
 pub spec fn would_be_met(report: Report, record: Record, shortage: Shortage) -> Bool {

@@ -37,8 +37,6 @@ proof fn numbering_is_one_to_one(report: Report) {
   claim every candidate in 0..report.rounds.size {
     number_of(report.schema, report.records, report.id_at(candidate), report.name_at(candidate))
       == candidate
-  } by {
-    candidate_has_names(report, candidate)
   }
 
   claim every id: Text {
@@ -50,8 +48,6 @@ proof fn numbering_is_one_to_one(report: Report) {
           and report.name_at(candidate) == name
       }
     }
-  } by {
-    names_have_candidate(report, id, name)
   }
 }
 
@@ -119,9 +115,7 @@ proof fn only_late_are_inherited(report: Report) {
   claim every candidate in 0..report.rounds.size {
     if report.is_inherited_at(candidate) { report.is_late(candidate) }
   } by {
-    candidate_has_names(report, candidate)
     inherited_has_a_source(report, report.id_at(candidate), report.name_at(candidate))
-    numbering_is_one_to_one(report)
   }
 }
 
@@ -152,9 +146,6 @@ proof fn blame_goes_back(report: Report, candidate: Int) {
     if report.blames_at(candidate, other) {
       (report.rounds[other] else 0) < (report.rounds[candidate] else 0)
     }
-  } by {
-    candidate_has_names(report, candidate)
-    candidate_has_names(report, other)
   }
 }
 
@@ -218,8 +209,6 @@ proof fn blame_carries_over(
       any_blames(refusals, id, name)
     }
   } by {
-    candidate_has_names(report, candidate)
-    names_have_candidate(report, id, name)
     prove lists(refusals, report.id_at(candidate), report.name_at(candidate))
   }
 
@@ -238,7 +227,6 @@ proof fn blame_carries_over(
     }
   } by {
     blamed_was_refused_earlier(report, refusal, (id, name))
-    prove lists(refusals, refusal.id, refusal.shape)
     names_have_candidate(report, id, name)
     names_have_candidate(report, refusal.id, refusal.shape)
   }
@@ -346,4 +334,46 @@ proof fn excused_add_up(report: Report, ids: [Text], shape: Str, round: Int) {
   excused_add_up(report, ids[..ids.size - 1], shape, round)
   prove report.had_shape(last, shape, round)
     or report.is_inherited_before(last, shape, round) == report.is_inherited(last, shape)
+}
+
+proof fn causes_match_rules(report: Report, refusal: Refusal) {
+  require report.bears_out(refusal), report.is_complete(refusal)
+  claim report.is_inherited(refusal.id, refusal.shape) == every cause in refusal.causes {
+    cause is :shortage(shortage) and would_be_met(report, report.records[refusal.id], shortage)
+  }
+
+  record = report.records[refusal.id]
+  shape = report.schema.shapes[refusal.shape]
+  prove round_after(report, refusal.id, refusal.shape) - 1 == refusal.round
+  prove every cause in refusal.causes {
+    if cause is :shortage(shortage) {
+      would_be_met(report, record, shortage)
+        == report.is_met_if_excused(record, shortage.rule, refusal.round)
+    }
+  } by {
+    if cause is :shortage(shortage) {
+      excused_add_up(
+        report,
+        linked(record, shortage.rule.label),
+        shortage.rule.shape,
+        refusal.round,
+      )
+    }
+  }
+
+  prove every rule in shape.link_rules {
+    report.is_met_if_excused(record, rule, refusal.round)
+      or report.was_short(record, rule, refusal.round)
+  }
+
+  prove every rule in shape.link_rules {
+    if report.was_short(record, rule, refusal.round) {
+      any cause in refusal.causes { cause is :shortage(shortage) and shortage.rule == rule }
+    }
+  }
+
+  prove passes_fields(record, shape) == every cause in refusal.causes { cause is :shortage(_) }
+  prove report.is_inherited(refusal.id, refusal.shape)
+    == (passes_fields(record, shape)
+      and every rule in shape.link_rules { report.is_met_if_excused(record, rule, refusal.round) })
 }
