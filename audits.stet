@@ -89,13 +89,23 @@ fn Report.is_failure_at(self, candidate: Size) -> Bool {
 fn Report.strays(self) -> List<Text> {
   claim result == @records.keys().filter(id => @is_stray(id))
 
-  @records.filter_map((id, record) => if @schema.covers(record) { none } else { id })
+  var strays = List<Text>()
+  for at in 0..@records.size {
+    // Without this, or as a filter, the proof takes a long search.
+    invariant strays == @records.keys()[..at].filter(id => @is_stray(id))
+
+    id = @records.key_at(at)
+    if @nothing_applies_to(id) { strays.push(id) }
+  }
+
+  strays
 }
 
-fn Schema.covers(self, record: Record) -> Bool {
-  claim result == any _, shape in @shapes { is_selected(record, shape) }
+fn Report.nothing_applies_to(self, id: Str) -> Bool {
+  claim result == @is_stray(id)
 
-  @shapes.any((_, shape) => shape.applies_to(record))
+  record = @records[id]
+  not @schema.shapes.any((_, shape) => shape.applies_to(record))
 }
 
 // Returns the only candidates that can blame others. Earlier rounds come first, so each comes after

@@ -76,7 +76,18 @@ fn Report.link_causes(self, record: Record, shape: Shape, round: Size) -> List<C
   claim every cause in result { @is_real_cause(record, shape, cause, round) }
   claim are_about_links(result, shape.link_rules.filter(rule => @was_short(record, rule, round)))
 
-  shape.link_rules.filter_map(rule => @link_cause(record, rule, round))
+  var causes = List<Cause>()
+  for at, rule in shape.link_rules {
+    // An importer's release proves this again, and as a filter_map it can reach its limit.
+    invariant are_about_links(
+      causes,
+      shape.link_rules[..at].filter(done => @was_short(record, done, round)),
+    )
+
+    if @link_cause(record, rule, round) is some(cause) { causes.push(cause) }
+  }
+
+  causes
 }
 
 fn field_cause(record: Record, rule: FieldRule) -> Cause? {

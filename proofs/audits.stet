@@ -109,6 +109,42 @@ proof fn inherited_has_a_source(report: Report, id: Str, name: Str) {
   }
 
   refused_broke_a_rule(report, id, name, round)
+  record = report.records[id]
+
+  // An importer's release proves this again, and without these steps it can reach its limit.
+  prove passes_fields(record, report.schema.shapes[name]) and round >= 0
+  rules = report.schema.shapes[name].link_rules
+  at = rules.find_where(rule => report.was_short(record, rule, round)) else return
+
+  // The rule is met if the excused links count.
+  prove report.is_met_if_excused(record, rules[at], round)
+
+  // So one of those hadn't remained.
+  excused_has_a_source(report, linked(record, rules[at].label), rules[at].shape, round)
+}
+
+proof fn excused_has_a_source(report: Report, ids: [Text], shape: Str, round: Int) {
+  require report.count_excused_ids(ids, shape, round)
+    > ids.count(to => report.had_shape(to, shape, round))
+  claim any to in ids {
+    not report.had_shape(to, shape, round)
+      and report.records.has(to)
+      and (report.is_failure(to, shape) or report.is_inherited(to, shape))
+  }
+
+  // Otherwise the first count would be no more than the second.
+  if every to in ids {
+    report.had_shape(to, shape, round)
+      or not (report.is_failure(to, shape) or report.is_inherited_before(to, shape, round))
+  } {
+    count_grows(
+      ids,
+      to => report.had_shape(to, shape, round)
+        or report.is_failure(to, shape)
+        or report.is_inherited_before(to, shape, round),
+      to => report.had_shape(to, shape, round),
+    )
+  }
 }
 
 proof fn only_late_are_inherited(report: Report) {
@@ -133,6 +169,29 @@ spec fn Report.rests_on(self, id: Str, name: Str, to: Str, target: Str) -> Bool 
 proof fn blame_follows_rounds(report: Report, refusal: Refusal, to: Text, target: Text) {
   require report.is_faithful(refusal)
   claim refusal.blames((to, target)) == report.rests_on(refusal.id, refusal.shape, to, target)
+
+  record = report.records[refusal.id]
+
+  // The refusal has the report's round.
+  prove round_after(report, refusal.id, refusal.shape) - 1 == refusal.round
+
+  // Each rule that was short then has its shortage.
+  prove every rule in report.schema.shapes[refusal.shape].link_rules {
+    if report.was_short(record, rule, refusal.round) {
+      any cause in refusal.causes { cause is :shortage(shortage) and shortage.rule == rule }
+    }
+  }
+
+  // And each shortage is of such a rule, and lists the links that had been refused.
+  prove every cause in refusal.causes {
+    if cause is :shortage(shortage) {
+      report.was_short(record, shortage.rule, refusal.round)
+        and shortage.refused.has(to)
+          == (linked(record, shortage.rule.label).has(to)
+            and report.records.has(to)
+            and not report.had_shape(to, shortage.rule.shape, refusal.round))
+    }
+  }
 }
 
 spec fn Report.blames_at(self, candidate: Int, other: Int) -> Bool {
