@@ -23,7 +23,7 @@ None.
 - A link to a record that wasn't given isn't an error. It doesn't count toward a minimum, it breaks a rule for every link in round 0, and a shortage names it.
 - A record's link to itself counts. It's the shortest cycle.
 - An explanation lists all that was wrong when the assumption was withdrawn. A link that was lost later is left out, since this very refusal may have caused the loss.
-- A custom check may not call `validate`. It runs, but the program can't be released, because Report's claim would then be defined in terms of itself.
+- A custom check may not call `validate` or `audit`. The program can't be released, because their claims would then be defined in terms of themselves.
 - `add_link` changes a record in place, in a time that doesn't grow with the links or fields that the record has.
 - Ids, names and labels are compared exactly as they're spelled, and may be empty.
 - Setting a record's field again replaces its value. Giving a shape two rules for one field asks for both.
@@ -37,7 +37,7 @@ None.
 - A message puts ids and text values in quotes, and escapes control characters and line breaks in them, so that each reads back as a JSON string.
 - A name or a label is quoted in that way only if it's empty, begins or ends with whitespace, or has a double quote, a control character or a line break. A custom check's description is never quoted, but its control characters and line breaks are escaped.
 - A shortage's message says "at most", since the links that remained may have been refused later.
-- A selector's check is run only by an audit. A record that lacks the field isn't selected, even by `:anything`.
+- A selector's check is run only by `audit` and `applies_to`. A record that lacks the field isn't selected, even by `:anything`.
 - A shortage cites only the links that it lists as refused, and not one that remained and was refused later.
 - An inherited refusal that isn't a failure is cited like any other, if a problem or a cited refusal names it. A knock-on cites nothing.
 - An audit goes by the causes that each refusal has. So mending its problems can bring others to light, where a knock-on lost another link in a later round.

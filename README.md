@@ -1,5 +1,5 @@
 # shapes
-A Stet package that validates linked records against shapes, even where the links go in cycles, and traces each refusal to its cause.
+A Stet package that validates linked records against shapes, even where the links go in cycles, and traces each refusal to its cause. Its audit says whether your data is valid, and what to mend.
 
 Say that a team needs two valid members, and each member needs a valid team. Neither can be checked first. So the package assumes that every record has every shape, and withdraws that assumption wherever it fails, until nothing changes. A sound cycle survives, and a bad field brings down just what depended on it.
 
@@ -55,9 +55,9 @@ A shape has any number of rules, made by `field`, `optional_field`, `links` and 
 
 A message lists up to ten choices in full. A longer list reads `one of 1,200 choices, starting with "C0", "C1", "C2", "C3", "C4"`. The check still accepts every choice, and the refusal's cause holds the whole list.
 
-A custom check can't call `validate` itself, or your release will fail to prove this package's claims. To check a field against other records, validate those first, and give the check that report, as `is_product` does in test/importer.sh.
+A custom check can't call `validate` or `audit` itself, or your release will fail to prove this package's claims. To check a field against other records, validate those first, and give the check that report, as `is_product` does in test/importer.sh.
 
-`Schema(…)` fails if two shapes share a name, a rule links to a shape that isn't there, or a range is empty. `validate` fails only if two records share an id.
+`Schema(…)` fails if two shapes share a name, a rule links to a shape that isn't there, or a range in a field rule or a selector is empty. `validate` fails only if two records share an id.
 
 ### Loading from rows
 Linked data often comes as rows of "from, label, to". Keep the records in a map, and call `add_link`, which changes one in place.
@@ -87,12 +87,68 @@ That makes a record for each id that a row starts from. Put in any others yourse
 
 Each fails on an unknown id or shape. A `Refusal` has the `round` in which the assumption was withdrawn, and its `causes`. Each is a `:missing_field`, a `:bad_field` with its value, or a `:shortage`, which sorts the links into those that remained, those that were refused in earlier rounds, and those that dangle.
 
+### Audits
+A report judges every record against every shape, so most of its refusals only say that a person isn't a team. To ask whether your data is valid, say whom each shape applies to, and call `audit`.
+
+```stet
+import local/shapes { Record, Schema, Shape }
+
+fn person(id: Str, age: Int) -> Record {
+  Record(id).field("kind", :text("person")).field("age", :int(age)).link("team", "blue")
+}
+
+fn main() -> u8 {
+  schema = Schema([
+    Shape("Team")
+      .applies_where("kind", :one_of([:text("team")]))
+      .every_link("member", to: "Member"),
+    Shape("Member")
+      .applies_where("kind", :one_of([:text("person")]))
+      .field("age", :int_between(18, 120))
+      .links("team", at_least: 1, to: "Team"),
+  ])
+
+  report = schema.validate([
+    Record("blue").field("kind", :text("team")).link("member", "cy").link("member", "di"),
+    person("cy", 41),
+    person("di", 7),
+    Record("ed").field("kind", :text("persn")),
+  ])
+
+  audit = report.audit()
+  Console.print("{audit}")
+  if audit.passed() { 0 } else { 1 }
+}
+```
+```text
+failed: 1 problem, 2 knock-ons, 1 stray
+"di" is refused as Member:
+  age is 7, but must be an integer from 18 to 120
+no shape applies to "ed"
+```
+Each `applies_where` adds a *selector*. A shape applies to a record if, for any of its selectors, the record has that field and the check accepts it, which `shape.applies_to(record)` tells you. A shape with no selector applies to nothing, but rules may still link to it. Selectors never change a verdict or an explanation.
+
+A *failure* is a record's refusal as a shape that applies to it. A refusal is *inherited* if each of its causes is a shortage that would be met by counting, beside the links that remained, each refused link whose own refusal is a failure or is inherited.
+
+| An `Audit` has | Which is |
+|-|-|
+| `passed()` | Whether there's no failure and no stray |
+| `problems` | The failures that aren't inherited. Mend these, and audit again |
+| `knock_ons` | The failures that are inherited. The words only count them |
+| `cited` | The refusals that aren't failures, and that a shortage of a problem or of another cited refusal names. The words put them last, under `cited:` |
+| `strays` | The ids of the records that no shape applies to |
+| `record_count` | How many records there are. An audit that passes reads `passed: 4 records` |
+
+Each refusal is just as the report gives it. Each list has an entry once, in the records' order and then the schema's.
+
 ### Cost
 Time and memory grow in step with the number of records times the size of the schema, plus the links that those rules count. The length of a chain doesn't matter. In test/large.stet, a ring of a million records is validated in under a second. A million records with five links each take about 5 seconds against twenty shapes, in 2 GB that includes the records.
 
+An audit's cost grows in the same way, however many problems cite one refusal. A broken ring of a million records is validated, audited and put into words in about 2 seconds.
+
 On average, `add_link` takes the same time however many links and fields the record has. A million links load into one record in under a second.
 
-Each cause has its own copy of its rule, with any list of choices. So explaining 20,000 refusals of a check with 1,000 choices takes nearly 1 GB for a moment, though each line is short.
+Each cause has its own copy of its rule, with any list of choices. So explaining 20,000 refusals of a check with 1,000 choices takes nearly 1 GB for a moment, though each line is short. An audit with those 20,000 problems holds about as much until it's dropped.
 
 ## What's proved
 These hold for all records and shapes, in every call that returns. The claims are at the top of each function and in laws.stet, in terms that meaning.stet defines.
@@ -104,22 +160,28 @@ These hold for all records and shapes, in every call that returns. The claims ar
 - `Schema(…)` fails exactly when it has one of the three slips above, and `validate` exactly when an id is repeated. The error names a slip that's really there, or an id that's really repeated. When they succeed, they keep all that they were given, in order.
 
 **Verdicts**
-- A record that is given a shape passes its field rules, and has enough links to records that were given the shapes it asks for.
+- A record that is given a shape passes its field rules, and has enough links to records that were given the shapes it asks for. Under an `every_link` rule, each of its links is to a record that exists and was given that shape.
 - Any group of records that would meet their shapes given each other is accepted. So a sound cycle conforms.
-- The order of records, fields, links, shapes and rules never changes a verdict.
+- The order of records, fields, links, shapes and rules never changes a verdict, and nor do selectors.
 - `conforms`, `shapes_of` and `records_of` give exactly those verdicts, and never panic. Shapes are listed in the schema's order, and records in the order they were given.
 
 **Refusals**
 - `refusal` returns one exactly when the record lacks the shape, and `refusals_of` has one for each shape that it lacks, in the schema's order.
 - A refusal has at least one cause, and each is a rule of that shape which the record really breaks. It lists every rule that was broken in its round, with fields first.
-- A refusal blames only records that were refused in earlier rounds, so blame never goes in a circle. One that blames no one has a missing or bad field, or too few links to records that exist.
+- A refusal blames only records that were refused in earlier rounds, so blame never goes in a circle. One that blames no one has a missing or bad field, or too few links to records that exist. For `every_link`, any fewer than all are too few.
 - `trace` is empty exactly when the record has the shape. Otherwise it begins with the refusal that was asked for, and has every refusal that it cites, each once and further down, and no others. The last has a missing or bad field, or too few links to records that exist.
 - However long it gets, `explain` has the message of every refusal in the trace. A refusal's message has that of each of its causes, and a shortage's names every refused link and every link to no record. The wording of those messages, and how an id is quoted, are only tested.
 
-Each question to a report fails exactly when its id or shape is unknown, and its error names one that is. `validate`, `trace` and `explain` always come to an end, however long the chains and cycles are.
+**Audits**
+- An audit passes exactly when every record has a shape that applies to it, and conforms to each one that does.
+- No failure is hidden: each is a problem, or is a knock-on whose trace reaches a problem.
+- The four lists hold just what the table above says, each entry once and in order. Each refusal has its true round and all its causes, as one from `refusal` does.
+- The words of an audit that fails have every problem, stray and cited refusal. The first line, and the order of the others, are only tested.
+
+Each question to a report fails exactly when its id or shape is unknown, and its error names one that is. `validate`, `trace`, `explain` and `audit` always come to an end, however long the chains and cycles are.
 
 ### Where the proofs stop
-- They take a custom check's answer as given. One that panics or never returns does the same to `validate`, and to the calls that work out refusals.
+- They take a custom check's answer as given. One that panics or never returns does the same to `validate`, and to the calls that work out refusals. In a selector, it does so only to `audit` and `applies_to`.
 - Only the three calls named above are proved never to panic. Elsewhere a few indexes, lookups and sums are checked at run time, and would panic on a bug in the package. So a program that imports it can say `must only panic explicitly`, but not `must not panic`.
 - They rely on what Stet's own libraries claim, and don't cover running out of memory.
 
@@ -128,5 +190,6 @@ Each question to a report fails exactly when its id or shape is unknown, and its
 - The words of `explain` and of other messages, and that no id, text value, name or description can add a line to one. Generated ids and names, and every Unicode character, are read back from their quotes.
 - The order of an explanation's lines and ids, and how a long list of choices is shortened. Explanations with 1,200 causes, links or choices are compared word for word.
 - That a refusal comes in the first round that could make it, and that the order of records, links, shapes and rules doesn't change what an explanation says. Both are tested on generated records, where a plain model also checks the verdicts and replays each trace.
-- That a program with custom checks can be released, since each release proves some of these claims again. test/importer.sh releases one whose checks may panic, loop and recurse.
-- Speed. test/large.stet runs a million records through the slowest layouts, and adds a million links to one record.
+- That selectors never change an explanation. That's tested on generated records too, where a plain model also checks each audit.
+- That a program which imports this can be released, since each release proves some of these claims again. test/importer.sh releases one whose custom checks may panic, loop and recurse, and test/auditor.sh the example of an audit.
+- Speed. test/large.stet runs a million records through the slowest layouts for validating and auditing, and adds a million links to one record.
