@@ -84,6 +84,11 @@ fn Report.link_causes(self, record: Record, shape: Shape, round: Size) -> List<C
       shape.link_rules[..at].filter(done => @was_short(record, done, round)),
     )
 
+    // The search finds these two by itself, but slowly.
+    invariant (every cause in causes { @is_real_cause(record, shape, cause, round) })
+      and causes.is_empty()
+        == every done in shape.link_rules[..at] { not @was_short(record, done, round) }
+
     if @link_cause(record, rule, round) is some(cause) { causes.push(cause) }
   }
 
