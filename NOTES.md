@@ -1,14 +1,14 @@
 # Notes
 
 ## Open questions
-None.
+- What should happen when two parts of one record give a field different values? The ticket doesn't say. Keeping the first or the last would let the parts' order change a verdict, against rule 5, and could hide a bad value. So for now `validate_parts` fails, and names the record, the field and both values.
 
 ## Rules that must always hold
 1. A record that is given a shape passes all of that shape's field checks, and has enough links to records that were given the shapes that it asks for. Where a rule asks for every link, only all of them are enough.
 2. Records that are sound apart from depending on each other conform. Nothing is refused that could have been accepted.
 3. Every refusal has an explanation, and what it says about my records is true.
 4. No explanation goes in a circle. Following one always ends at a bad field, at too few links, or at a link to no record where a rule asks for every link.
-5. Putting my records, links, shapes or rules in another order never changes a verdict.
+5. Putting my records, parts, links, shapes or rules in another order never changes a verdict.
 6. Validation finishes, however long the chains and cycles are.
 7. A record is the same whether its links came from `link`, `add_link` or both.
 8. A `:one_of` accepts every one of its choices, however many it has. Shortening the list in a message never changes a verdict.
@@ -16,6 +16,8 @@ None.
 10. An audit passes exactly when every record has a shape that applies to it, and conforms to each one that does.
 11. No failure is hidden: each is a problem, or is a knock-on whose trace reaches a problem.
 12. Selectors never change a verdict or an explanation.
+13. However I split my records into parts, they get the verdicts that they would get whole.
+14. Where no id is repeated, `validate` and `validate_parts` give the same answers.
 
 ## Other rules
 - Every record is a candidate for every shape, whatever the shape's selectors. To keep a shape to one kind of record, give it a check on a field such as `kind`.
@@ -23,10 +25,12 @@ None.
 - A link to a record that wasn't given isn't an error. It doesn't count toward a minimum, it breaks a rule for every link in round 0, and a shortage names it.
 - A record's link to itself counts. It's the shortest cycle.
 - An explanation lists all that was wrong when the assumption was withdrawn. A link that was lost later is left out, since this very refusal may have caused the loss.
-- A custom check may not call `validate` or `audit`. The program can't be released, because their claims would then be defined in terms of themselves.
+- A custom check may not call `validate`, `validate_parts` or `audit`. The program can't be released, because their claims would then be defined in terms of themselves.
 - `add_link` changes a record in place, in a time that doesn't grow with the links or fields that the record has.
 - Ids, names and labels are compared exactly as they're spelled, and may be empty.
 - Setting a record's field again replaces its value. Giving a shape two rules for one field asks for both.
+- Parts may repeat a field only with the very same value, even if no shape mentions it. Every NaN is one value. 30 and 30.0 conflict, and so do 0.0 and -0.0, which a custom check can tell apart.
+- Of several conflicts, `validate_parts` names the first that it meets, with the earlier value first.
 - Two link rules on one label are counted separately, so one link may count toward both.
 - Shapes are listed in the schema's order, and records and links in the order they were given. A refusal's field causes come before its shortages.
 - The order of records, links, shapes and rules may change the order of an explanation's parts, but not what they say.
