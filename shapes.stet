@@ -15,6 +15,7 @@ part records
 part checks
 part schema
 part report
+part parts
 part refusals
 part traces
 part audits

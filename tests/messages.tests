@@ -3,7 +3,8 @@
 import decimal { Unbounded }
 import json
 import shapes {
-  Check, DuplicateRecord, LinkRule, LookupError, Record, Schema, Shape, Shortage, Value,
+  Check, DuplicateRecord, FieldConflict, LinkRule, LookupError, Record, Schema, Shape, Shortage,
+  Value,
 }
 
 // Takes a message apart as a reader would. Returns its own words, with a _ for each quotation, and
@@ -81,6 +82,14 @@ test "a failure keeps its own words, whatever the id is" (drawn: Text) {
   id = hostile(drawn)
   expect read_back("{DuplicateRecord { id }}") == ("two records have the id _", [id])
   expect read_back("{LookupError.unknown_record(id)}") == ("no record has the id _", [id])
+}
+
+test "a conflict keeps its own words, whatever the id, the field and the values are" (drawn: Text) {
+  text = hostile(drawn)
+  (id, field, earlier, later) = ("id{text}", " field{text}", "earlier{text}", "later{text}")
+  conflict = FieldConflict { id, field, earlier: :text(earlier), later: :text(later) }
+  expect read_back("{conflict}")
+    == ("the parts of _ give _ as both _ and _", [id, field, earlier, later])
 }
 
 test "every character is quoted so that it's safe to print, and reads back" {
