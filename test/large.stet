@@ -162,6 +162,59 @@ fn many_cite_one() {
   confirm(audit.cited.size == size / 2 + 1, "the hub and each aide are cited once")
 }
 
+fn timed_parts(name: Str, schema: Schema, make_parts: fn() -> List<Record>) -> Report {
+  start = Clock.monotonic()
+  report = schema.validate_parts(make_parts())
+  confirm(report.audit().passed(), "the whole records are valid")
+  elapsed = Clock.monotonic() - start
+  Console.print("{name}: made, joined, validated and audited in {elapsed}")
+  confirm(elapsed < 10s, "parts take under ten seconds")
+  report
+}
+
+// The team has a part for each of its members.
+fn roster() {
+  schema = Schema([
+    Shape("Team")
+      .applies_where("kind", :one_of([:text("team")]))
+      .links("member", at_least: 2, to: "Member"),
+    Shape("Member")
+      .applies_where("kind", :one_of([:text("person")]))
+      .field("age", :int_between(18, 120))
+      .links("team", at_least: 1, to: "Team"),
+  ])
+
+  ids = List.filled_by(size / 2, at => "p{at}")
+  report = timed_parts("roster", schema, () => {
+    var parts: List<Record> = [Record("blue").field("kind", :text("team"))]
+    for id in ids {
+      person = Record(id).field("kind", :text("person")).field("age", :int(30))
+      parts.push(person.link("team", "blue"))
+      parts.push(Record("blue").link("member", id))
+    }
+
+    parts
+  })
+
+  confirm("{report.audit()}" == "passed: 500,001 records", "each record is counted once")
+  confirm(report.records["blue"].linked_ids("member") == ids, "the members keep their order")
+}
+
+// Each part repeats a field and a link, and adds a field and a label of its own.
+fn one_record_in_many_parts() {
+  schema = Schema([node_shape().applies_where("n", :anything)])
+  report = timed_parts("one record in many parts", schema, () => List.filled_by(size, at => {
+    Record("hub")
+      .field("n", :int(0))
+      .link("next", "hub")
+      .field("f{at}", :int(at))
+      .link("l{at}", "hub")
+  }))
+
+  hub = report.records["hub"]
+  confirm(hub.fields.size == size + 1 and hub.links.size == size + 1, "no field or label is lost")
+}
+
 fn main() {
   load_hub("empty hub", Record("hub"))
   load_hub("hub with many fields and labels", crowded_hub())
@@ -171,4 +224,6 @@ fn main() {
   chain_of_knock_ons()
   chain_of_cited()
   many_cite_one()
+  roster()
+  one_record_in_many_parts()
 }
