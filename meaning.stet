@@ -383,3 +383,72 @@ pub spec fn is_index_of(by_id: Map<Text, Record>, records: [Record]) -> Bool {
     by_id.key_at(at) == record.id and identical(by_id.value_at(at), record)
   }
 }
+
+// Whether the map has just the whole records that these parts make, each under its id.
+pub spec fn is_join_of(by_id: Map<Text, Record>, parts: [Record]) -> Bool {
+  has_ids_of(by_id, parts) and has_fields_of(by_id, parts) and has_links_of(by_id, parts)
+}
+
+// Each record is in the place of its first part.
+pub spec fn has_ids_of(by_id: Map<Text, Record>, parts: [Record]) -> Bool {
+  by_id.keys() == with_new([], parts.map(part => part.id))
+    and every id, record in by_id { record.id == id }
+}
+
+pub spec fn has_fields_of(by_id: Map<Text, Record>, parts: [Record]) -> Bool {
+  every id, record in by_id {
+    every name: Text {
+      every value: Value {
+        has_field(record, name, value) == gives_field(parts, id, name, value)
+      }
+    }
+  }
+}
+
+pub spec fn has_links_of(by_id: Map<Text, Record>, parts: [Record]) -> Bool {
+  every id, record in by_id {
+    every label: Text {
+      linked(record, label) == with_new([], given_links(parts, id, label))
+    }
+  }
+}
+
+pub spec fn has_field(record: Record, name: Str, value: Value) -> Bool {
+  identical(record.fields.get(name), some(value))
+}
+
+pub spec fn gives_field(parts: [Record], id: Str, name: Str, value: Value) -> Bool {
+  any part in parts { part.id == id and has_field(part, name, value) }
+}
+
+// The links that a record's parts give under a label, part by part and with any repeats.
+pub spec fn given_links(parts: [Record], id: Str, label: Str) -> [Text] {
+  last = parts.last() else return []
+  earlier = given_links(parts[..parts.size - 1], id, label)
+  if last.id == id { earlier + linked(last, label) } else { earlier }
+}
+
+// Adds each of the ids in turn, unless it's there already.
+pub spec fn with_new(start: [Text], ids: [Text]) -> [Text] {
+  claim every id: Text { result.has(id) == (start.has(id) or ids.has(id)) }
+
+  last = ids.last() else return start
+  earlier = with_new(start, ids[..ids.size - 1])
+  if earlier.has(last) { earlier } else { earlier + [last] }
+}
+
+pub spec fn has_conflict(parts: [Record]) -> Bool {
+  any one in parts {
+    any other in parts {
+      one.id == other.id and any name, value in one.fields {
+        other.fields.has(name) and not has_field(other, name, value)
+      }
+    }
+  }
+}
+
+pub spec fn is_real_conflict(parts: [Record], conflict: FieldConflict) -> Bool {
+  gives_field(parts, conflict.id, conflict.field, conflict.earlier)
+    and gives_field(parts, conflict.id, conflict.field, conflict.later)
+    and not identical(conflict.earlier, conflict.later)
+}

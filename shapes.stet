@@ -23,6 +23,7 @@ part quoting
 part meaning
 part laws
 part proofs/report
+part proofs/parts
 part proofs/traces
 part proofs/audits
 part proofs/laws
