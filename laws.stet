@@ -202,3 +202,80 @@ fn edited_by_add_link(take record: Record, label: Str, to: Str) -> Record {
   record.add_link(label, to)
   record
 }
+
+// However a report's records are split, the parts are accepted and get that report's verdicts.
+pub proof fn splitting_never_changes_a_verdict(
+  whole: Report,
+  parts: List<Record>,
+  id: Str,
+  name: Str,
+) {
+  require is_split_of(parts, whole.records)
+  claim not has_conflict(parts)
+  claim if whole.schema.validate_parts(parts) returns joined {
+    joined.has_shape(id, name) == whole.has_shape(id, name)
+  }
+
+  joined_parts_agree(whole.records, parts)
+  if whole.schema.validate_parts(parts) returns joined {
+    join_splits_back(joined.records, parts)
+    splits_agree(joined, whole, parts, id, name)
+  }
+}
+
+// Whether the parts have these records' ids, fields and links among them, and no others. They may
+// give each of those any number of times, and in any order.
+pub spec fn is_split_of(parts: [Record], records: Map<Text, Record>) -> Bool {
+  (every id: Text {
+    records.has(id) == any part in parts { part.id == id }
+  })
+    and has_fields_of(records, parts)
+    and every id, record in records {
+      every label: Text {
+        every to: Text {
+          linked(record, label).has(to) == gives_link(parts, id, label, to)
+        }
+      }
+    }
+}
+
+pub spec fn gives_link(parts: [Record], id: Str, label: Str, to: Str) -> Bool {
+  any part in parts { part.id == id and linked(part, label).has(to) }
+}
+
+// The parts' order changes neither whether they're accepted, nor any verdict.
+pub proof fn order_of_parts_never_changes_a_verdict(
+  schema: Schema,
+  parts: List<Record>,
+  reordered: List<Record>,
+  id: Str,
+  name: Str,
+) {
+  require is_permutation(parts, reordered)
+  claim has_conflict(parts) == has_conflict(reordered)
+  claim if schema.validate_parts(parts) returns one
+      and schema.validate_parts(reordered) returns other {
+    one.has_shape(id, name) == other.has_shape(id, name)
+  }
+
+  if schema.validate_parts(parts) returns one and schema.validate_parts(reordered) returns other {
+    join_splits_back(one.records, parts)
+    join_splits_back(other.records, reordered)
+    split_may_be_reordered(one.records, parts, reordered)
+    splits_agree(one, other, reordered, id, name)
+  }
+}
+
+// Where no id is repeated, both ways to validate succeed, and make the very same report.
+pub proof fn both_ways_agree_on_whole_records(schema: Schema, records: List<Record>) {
+  require not has_repeated_id(records)
+  claim not has_conflict(records)
+  claim if schema.validate(records) returns one and schema.validate_parts(records) returns other {
+    identical(one, other)
+  }
+
+  maps_go_by_entries()
+  if schema.validate(records) returns one and schema.validate_parts(records) returns other {
+    index_is_unique(one.records, other.records, records)
+  }
+}

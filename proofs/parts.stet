@@ -91,3 +91,78 @@ proof fn joined_parts_agree(by_id: Map<Text, Record>, parts: [Record]) {
     prove gives_field(parts, part.id, name, value)
   }
 }
+
+proof fn given_links_are_the_parts(parts: [Record], id: Str, label: Str, to: Str) {
+  claim given_links(parts, id, label).has(to) == gives_link(parts, id, label, to)
+
+  if parts.size > 0 {
+    given_links_are_the_parts(parts[..parts.size - 1], id, label, to)
+  }
+}
+
+proof fn join_splits_back(by_id: Map<Text, Record>, parts: [Record]) {
+  require is_join_of(by_id, parts)
+  claim is_split_of(parts, by_id)
+
+  prove every id, record in by_id {
+    every label: Text {
+      every to: Text {
+        linked(record, label).has(to) == gives_link(parts, id, label, to)
+      }
+    }
+  } by {
+    given_links_are_the_parts(parts, id, label, to)
+  }
+}
+
+// Two reports agree if the same parts are a split of each one's records.
+proof fn splits_agree(one: Report, other: Report, parts: [Record], id: Str, name: Str) {
+  require identical(one.schema, other.schema)
+  require is_split_of(parts, one.records), is_split_of(parts, other.records)
+  claim one.has_shape(id, name) == other.has_shape(id, name)
+
+  split_repeats_records(one, other, parts)
+  split_repeats_records(other, one, parts)
+  order_never_changes_a_verdict(one, other, id, name)
+}
+
+proof fn split_repeats_records(one: Report, other: Report, parts: [Record]) {
+  require identical(one.schema, other.schema)
+  require is_split_of(parts, one.records), is_split_of(parts, other.records)
+  claim is_repeated_in(one, other)
+
+  prove every id, record in one.records {
+    other.records.get(id) is some(twin) and is_same_record(record, twin)
+  } by {
+    same_contents_are_same_record(record, other.records[id])
+  }
+}
+
+proof fn same_contents_are_same_record(one: Record, other: Record) {
+  require every name: Text {
+    every value: Value { has_field(one, name, value) == has_field(other, name, value) }
+  }
+
+  require every label: Text {
+    every to: Text { linked(one, label).has(to) == linked(other, label).has(to) }
+  }
+
+  claim is_same_record(one, other)
+
+  prove every name: Text { identical(one.fields.get(name), other.fields.get(name)) } by {
+    if one.fields.get(name) is some(value) { prove has_field(other, name, value) }
+    if other.fields.get(name) is some(value) { prove has_field(one, name, value) }
+  }
+}
+
+proof fn split_may_be_reordered(records: Map<Text, Record>, parts: [Record], reordered: [Record]) {
+  require is_split_of(parts, records), is_permutation(parts, reordered)
+  claim is_split_of(reordered, records)
+}
+
+proof fn index_is_unique(one: Map<Text, Record>, other: Map<Text, Record>, records: [Record]) {
+  require is_index_of(one, records), is_index_of(other, records)
+  claim identical(one, other)
+
+  maps_go_by_entries()
+}
