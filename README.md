@@ -55,7 +55,7 @@ A shape has any number of rules, made by `field`, `optional_field`, `links` and 
 
 A message lists up to ten choices in full. A longer list reads `one of 1,200 choices, starting with "C0", "C1", "C2", "C3", "C4"`. The check still accepts every choice, and the refusal's cause holds the whole list.
 
-A custom check can't call `validate` or `audit` itself, or your release will fail to prove this package's claims. To check a field against other records, validate those first, and give the check that report, as `is_product` does in test/importer.sh.
+A custom check can't call `validate`, `validate_parts` or `audit` itself, or your release will fail to prove this package's claims. To check a field against other records, validate those first, and give the check that report, as `is_product` does in test/importer.sh.
 
 `Schema(…)` fails if two shapes share a name, a rule links to a shape that isn't there, or a range in a field rule or a selector is empty. `validate` fails only if two records share an id.
 
@@ -74,6 +74,40 @@ report = schema.validate(records.values())
 That makes a record for each id that a row starts from. Put in any others yourself, such as those that have only fields, or the links to them won't count.
 
 `add_link` leaves a record just as `link` would return it. But `records[id] = records[id].link(label, to)` copies the whole record for each row, so keep `link` for building a record in one expression.
+
+### Records that come in parts
+If your records come from several exports, pass all their *parts* to `validate_parts`. A part is an ordinary record, and may have nothing but its id.
+
+```stet
+import local/shapes { Record, Schema, Shape }
+
+fn main() {
+  schema = Schema([
+    Shape("Team").links("member", at_least: 2, to: "Member"),
+    Shape("Member").field("age", :int_between(18, 120)).links("team", at_least: 1, to: "Team"),
+  ])
+
+  personnel: List<Record> = [
+    Record("di").field("age", :int(30)),
+    Record("cy").field("age", :int(41)),
+  ]
+
+  var roster = List<Record>()
+  for (team, person) in [("blue", "cy"), ("blue", "di")] {
+    roster.push(Record(team).link("member", person))
+    roster.push(Record(person).link("team", team))
+  }
+
+  report = schema.validate_parts(personnel + roster)
+  Console.print(report.records_of("Member").join(", "))
+}
+```
+```text
+di, cy
+```
+All the parts with one id make one record, which has the fields and links of them all, and takes the place of its first part. Under each label, its links are in the order they were given, and one that's given again counts once. The answer is an ordinary report on the whole records.
+
+Several parts may give a field the same value. If they give it different values, `validate_parts` fails, since keeping either would hide the other, and let the parts' order change a verdict. Its `FieldConflict` has the `id`, the `field`, and the `earlier` and `later` values, and reads `the parts of "di" give age as both 30 and 7`.
 
 ### Reports
 | Call | Returns |
@@ -146,6 +180,8 @@ Time and memory grow in step with the number of records times the size of the sc
 
 An audit's cost grows in the same way, however many problems cite one refusal. A broken ring of a million records is validated, audited and put into words in about 2 seconds.
 
+Joining takes time and memory in step with the size of the parts, however many belong to one record. A million parts, half of them one team's, are joined, validated and audited in about a second.
+
 On average, `add_link` takes the same time however many links and fields the record has. A million links load into one record in under a second.
 
 Each cause has its own copy of its rule, with any list of choices. So explaining 20,000 refusals of a check with 1,000 choices takes nearly 1 GB for a moment, though each line is short. An audit with those 20,000 problems holds about as much until it's dropped.
@@ -165,6 +201,13 @@ These hold for all records and shapes, in every call that returns. The claims ar
 - The order of records, fields, links, shapes and rules never changes a verdict, and nor do selectors.
 - `conforms`, `shapes_of` and `records_of` give exactly those verdicts, and never panic. Shapes are listed in the schema's order, and records in the order they were given.
 
+**Parts**
+- `validate_parts` makes one record for each id, in the place of its first part. It has just the fields and links that its parts give, with each link once, in its first place.
+- It fails exactly when two parts of a record give a field different values, and its error names such a record, field and values.
+- However you split your records into parts, those don't conflict, and they get the verdicts that the records would get whole.
+- The parts' order changes neither a verdict nor whether they conflict.
+- Where no id is repeated, `validate` and `validate_parts` both succeed, and make the same report.
+
 **Refusals**
 - `refusal` returns one exactly when the record lacks the shape, and `refusals_of` has one for each shape that it lacks, in the schema's order.
 - A refusal has at least one cause, and each is a rule of that shape which the record really breaks. It lists every rule that was broken in its round, with fields first.
@@ -178,12 +221,12 @@ These hold for all records and shapes, in every call that returns. The claims ar
 - The four lists hold just what the table above says, each entry once and in order. Each refusal has its true round and all its causes, as one from `refusal` does.
 - The words of an audit that fails have every problem, stray and cited refusal. The first line, and the order of the others, are only tested.
 
-Each question to a report fails exactly when its id or shape is unknown, and its error names one that is. `validate`, `trace`, `explain` and `audit` always come to an end, however long the chains and cycles are.
+Each question to a report fails exactly when its id or shape is unknown, and its error names one that is. `validate`, `validate_parts`, `trace`, `explain` and `audit` always come to an end, however long the chains and cycles are.
 
 ### Where the proofs stop
-- They take a custom check's answer as given. One that panics or never returns does the same to `validate`, and to the calls that work out refusals. In a selector, it does so only to `audit` and `applies_to`.
+- They take a custom check's answer as given. One that panics or never returns does the same to `validate` and `validate_parts`, and to the calls that work out refusals. In a selector, it does so only to `audit` and `applies_to`.
 - Only the three calls named above are proved never to panic. Elsewhere a few indexes, lookups and sums are checked at run time, and would panic on a bug in the package. So a program that imports it can say `must only panic explicitly`, but not `must not panic`.
-- They rely on what Stet's own libraries claim, and don't cover running out of memory.
+- They rely on what Stet's own libraries claim, and on its model of maps, and don't cover running out of memory.
 
 ## What's only tested
 - Which text `:not_blank` accepts, and which integers `:number_between` accepts. Each is compared with a plain version.
@@ -191,5 +234,6 @@ Each question to a report fails exactly when its id or shape is unknown, and its
 - The order of an explanation's lines and ids, and how a long list of choices is shortened. Explanations with 1,200 causes, links or choices are compared word for word.
 - That a refusal comes in the first round that could make it, and that the order of records, links, shapes and rules doesn't change what an explanation says. Both are tested on generated records, where a plain model also checks the verdicts and replays each trace.
 - That selectors never change an explanation. That's tested on generated records too, where a plain model also checks each audit.
-- That a program which imports this can be released, since each release proves some of these claims again. test/importer.sh releases one whose custom checks may panic, loop and recurse, and test/auditor.sh the example of an audit.
-- Speed. test/large.stet runs a million records through the slowest layouts for validating and auditing, and adds a million links to one record.
+- Which conflict is named when the parts have several, and which of its values is the earlier. Generated records are also split into parts, and their answers compared with those of a join by hand.
+- That a program which imports this can be released, since each release proves some of these claims again. test/importer.sh releases one whose custom checks may panic, loop and recurse, test/auditor.sh the example of an audit, and test/joiner.sh that of parts.
+- Speed. test/large.stet runs a million records through the slowest layouts for validating and auditing, joins a million parts, and adds a million links to one record.
