@@ -260,8 +260,10 @@ pub proof fn order_of_parts_never_changes_a_verdict(
 
   if schema.validate_parts(parts) returns one and schema.validate_parts(reordered) returns other {
     join_splits_back(one.records, parts)
-    join_splits_back(other.records, reordered)
     split_may_be_reordered(one.records, parts, reordered)
+
+    // The reordered parts are a split of the other report's records too.
+    join_splits_back(other.records, reordered)
     splits_agree(one, other, reordered, id, name)
   }
 }
@@ -274,7 +276,6 @@ pub proof fn both_ways_agree_on_whole_records(schema: Schema, records: List<Reco
     identical(one, other)
   }
 
-  maps_go_by_entries()
   if schema.validate(records) returns one and schema.validate_parts(records) returns other {
     index_is_unique(one.records, other.records, records)
   }

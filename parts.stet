@@ -108,18 +108,7 @@ fn Record.add_links_of(edit self, part: Record) {
     linked(self, label) == with_new(linked(old self, label), linked(part, label))
   }
 
-  for label, ids in part.links {
-    invariant every other: Text {
-      linked(self, other)
-        == if _rest.has(other) {
-          linked(old self, other)
-        } else {
-          with_new(linked(old self, other), linked(part, other))
-        }
-    }
-
-    @add_links(label, ids)
-  }
+  for label, ids in part.links { @add_links(label, ids) }
 }
 
 fn Record.add_links(edit self, label: Str, ids: Set<Text>) {
@@ -129,11 +118,7 @@ fn Record.add_links(edit self, label: Str, ids: Set<Text>) {
     other == label or linked(self, other) == linked(old self, other)
   }
 
-  for at in 0..ids.size {
-    invariant linked(self, label) == with_new(linked(old self, label), ids.keys()[..at])
-
-    @add_link(label, ids.key_at(at))
-  }
+  for to in ids { @add_link(label, to) }
 }
 
 // Whether no check could tell the two apart. A custom one can tell 0.0 from -0.0, though

@@ -87,8 +87,6 @@ proof fn joined_parts_agree(by_id: Map<Text, Record>, parts: [Record]) {
 
   prove every part in parts {
     every name, value in part.fields { has_field(by_id[part.id], name, value) }
-  } by {
-    prove gives_field(parts, part.id, name, value)
   }
 }
 
@@ -122,6 +120,8 @@ proof fn splits_agree(one: Report, other: Report, parts: [Record], id: Str, name
   claim one.has_shape(id, name) == other.has_shape(id, name)
 
   split_repeats_records(one, other, parts)
+
+  // The law about order needs that both ways round.
   split_repeats_records(other, one, parts)
   order_never_changes_a_verdict(one, other, id, name)
 }
