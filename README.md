@@ -192,8 +192,8 @@ These hold for all records and shapes, in every call that returns. The claims ar
 **What you give it**
 - Each method that builds a record or a shape does just what it says. So `optional_field` makes an optional rule, and a second rule for a field is kept beside the first.
 - `add_link` leaves a record exactly as `link` would return it, so any mix of the two makes the same record.
-- Each check accepts just the values in the table above, apart from two cases that are only tested.
-- `Schema(…)` fails exactly when it has one of the three slips above, and `validate` exactly when an id is repeated. The error names a slip that's really there, or an id that's really repeated. When they succeed, they keep all that they were given, in order.
+- Each check accepts just the values that the table of checks says. But which text `:not_blank` accepts, and which integers `:number_between` accepts, are only tested, and the rules below take those answers as given.
+- `Schema(…)` fails exactly when two shapes share a name, a rule links to an unknown shape, or a range is empty. `validate` fails exactly when an id is repeated. Each error names a mistake that's really there. When they succeed, they keep all that they were given, in order.
 
 **Verdicts**
 - A record that is given a shape passes its field rules, and has enough links to records that were given the shapes it asks for. Under an `every_link` rule, each of its links is to a record that exists and was given that shape.
@@ -203,29 +203,33 @@ These hold for all records and shapes, in every call that returns. The claims ar
 
 **Parts**
 - `validate_parts` makes one record for each id, in the place of its first part. It has just the fields and links that its parts give, with each link once, in its first place.
-- It fails exactly when two parts of a record give a field different values, and its error names such a record, field and values.
+- It fails exactly when two parts of a record give a field different values, even 30 and 30.0. Its error names such a record, field and values.
 - However you split your records into parts, those don't conflict, and they get the verdicts that the records would get whole.
 - The parts' order changes neither a verdict nor whether they conflict.
 - Where no id is repeated, `validate` and `validate_parts` both succeed, and make the same report.
 
 **Refusals**
 - `refusal` returns one exactly when the record lacks the shape, and `refusals_of` has one for each shape that it lacks, in the schema's order.
-- A refusal has at least one cause, and each is a rule of that shape which the record really breaks. It lists every rule that was broken in its round, with fields first.
-- A refusal blames only records that were refused in earlier rounds, so blame never goes in a circle. One that blames no one has a missing or bad field, or too few links to records that exist. For `every_link`, any fewer than all are too few.
-- `trace` is empty exactly when the record has the shape. Otherwise it begins with the refusal that was asked for, and has every refusal that it cites, each once and further down, and no others. The last has a missing or bad field, or too few links to records that exist.
-- However long it gets, `explain` has the message of every refusal in the trace. A refusal's message has that of each of its causes, and a shortage's names every refused link and every link to no record. The wording of those messages, and how an id is quoted, are only tested.
+- A refusal has at least one cause, and each is a rule of that shape which the record really breaks. It lists every rule that was broken in its round, with fields first. A rule that broke only in a later round is left out.
+- A refusal blames only records that were refused in earlier rounds, so blame never goes in a circle. One that blames no one has a *root cause*: a missing or bad field, too few links to records that exist, or a link to no record under `every_link`.
+- `trace` is empty exactly when the record has the shape. Otherwise it begins with the refusal that was asked for, and goes on with just those that it rests on. Each comes once, after all that blame it, and the last has a root cause.
+- However long it gets, `explain` has the message of every refusal in the trace. A refusal's message has that of each of its causes, and a shortage's names every refused link and every link to no record.
 
 **Audits**
 - An audit passes exactly when every record has a shape that applies to it, and conforms to each one that does.
 - No failure is hidden: each is a problem, or is a knock-on whose trace reaches a problem.
-- The four lists hold just what the table above says, each entry once and in order. Each refusal has its true round and all its causes, as one from `refusal` does.
-- The words of an audit that fails have every problem, stray and cited refusal. The first line, and the order of the others, are only tested.
+- `problems`, `knock_ons`, `cited` and `strays` hold just what the audit's table says, each entry once and in order. Each refusal has the round and the causes that `refusal` gives.
+- An audit that fails prints the message of every problem, stray and cited refusal. Their order is only tested, and so is the first line, with its `passed` or `failed` and its counts.
 
-Each question to a report fails exactly when its id or shape is unknown, and its error names one that is. `validate`, `validate_parts`, `trace`, `explain` and `audit` always come to an end, however long the chains and cycles are.
+**Every report**
+- A question fails exactly when its id or shape is unknown, and its error names the one that's unknown.
+- `validate`, `validate_parts`, `trace`, `explain` and `audit` always come to an end, however long the chains and cycles are.
 
 ### Where the proofs stop
 - They take a custom check's answer as given. One that panics or never returns does the same to `validate` and `validate_parts`, and to the calls that work out refusals. In a selector, it does so only to `audit` and `applies_to`.
-- Only the three calls named above are proved never to panic. Elsewhere a few indexes, lookups and sums are checked at run time, and would panic on a bug in the package. So a program that imports it can say `must only panic explicitly`, but not `must not panic`.
+- They say which messages are printed, but not how each is worded. So it's only tested that a message shows the right id, field and value.
+- Your release proves some of them again with your custom checks, and that can fail though the checks are sound. It can today if a check holds a report and the program calls `audit`, or if a check calls `refusal`, `trace` or `applies_to`. REVIEWS.md has those bugs.
+- Only `conforms`, `shapes_of` and `records_of` are proved never to panic. Elsewhere a few indexes, lookups and sums are checked at run time, and would panic on a bug in the package. So a program that imports it can say `must only panic explicitly`, but not `must not panic`.
 - They rely on what Stet's own libraries claim, and on its model of maps, and don't cover running out of memory.
 
 ## What's only tested
@@ -235,5 +239,5 @@ Each question to a report fails exactly when its id or shape is unknown, and its
 - That a refusal comes in the first round that could make it, and that the order of records, links, shapes and rules doesn't change what an explanation says. Both are tested on generated records, where a plain model also checks the verdicts and replays each trace.
 - That selectors never change an explanation. That's tested on generated records too, where a plain model also checks each audit.
 - Which conflict is named when the parts have several, and which of its values is the earlier. Generated records are also split into parts, and their answers compared with those of a join by hand.
-- That a program which imports this can be released, since each release proves some of these claims again. test/importer.sh releases one whose custom checks may panic, loop and recurse, test/auditor.sh the example of an audit, and test/joiner.sh that of parts.
+- That a program which imports this can be released, which is tried for just three programs. test/importer.sh releases one whose custom checks may panic, loop and recurse, test/auditor.sh the example of an audit, and test/joiner.sh that of parts.
 - Speed. test/large.stet runs a million records through the slowest layouts for validating and auditing, joins a million parts, and adds a million links to one record.
