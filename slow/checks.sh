@@ -1,0 +1,77 @@
+#!/bin/sh
+# Releases a program for each of several ordinary custom checks. They go one at a time, since a
+# release can pass with them all and fail with one. Run this from the package's folder.
+. test/support/releases.sh
+
+write_program is_ok <<'END'
+import local/shapes { Record, Schema, Shape, Value }
+
+fn is_ok(value: Value) -> Bool { value is :int(number) and number * number < 10 }
+END
+release_and_expect "$refused"
+
+write_program 'is_ok(_, 5)' <<'END'
+import local/shapes { Record, Schema, Shape, Value }
+
+fn is_ok(value: Value, step: Int) -> Bool { value is :int(number) and number % step == 0 }
+END
+release_and_expect "$refused"
+
+write_program is_ok <<'END'
+import url
+import local/shapes { Record, Schema, Shape, Value }
+
+fn is_ok(value: Value) -> Bool {
+  :text(text) = value else return false
+  url.parse(text) is not none
+}
+END
+release_and_expect "$refused"
+
+# The same program, without its audit.
+grep -v 'audit()' src/main.stet > "$folder/edited"
+mv "$folder/edited" src/main.stet
+release_and_expect "$refusal"
+
+write_program is_ok <<'END'
+import json
+import local/shapes { Record, Schema, Shape, Value }
+
+fn is_ok(value: Value) -> Bool {
+  :text(text) = value else return false
+  _ = json.parse(text) catch _ { return false }
+  true
+}
+END
+release_and_expect "$refused"
+
+write_program is_ok <<'END'
+import unicode
+import local/shapes { Record, Schema, Shape, Value }
+
+fn is_ok(value: Value) -> Bool {
+  :text(text) = value else return false
+  unicode.lower(text) == text and unicode.grapheme_count(text) <= 20
+}
+END
+release_and_expect "$accepted"
+
+write_program is_ok <<'END'
+import local/shapes { Record, Schema, Shape, Value }
+
+fn is_ok(value: Value) -> Bool {
+  :text(text) = value else panic("an item is text")
+  text.size < 10
+}
+END
+release_and_expect "$accepted"
+
+write_program 'is_ok(_, :text)' <<'END'
+import local/shapes { Check, Record, Schema, Shape, Value }
+
+fn is_ok(value: Value, check: Check) -> Bool { not check.accepts(value) }
+END
+release_and_expect "$refused"
+
+write_catalog_program 'catalog.conforms(id, "Product") catch _ { false }'
+release_and_expect "$refused"
