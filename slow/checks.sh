@@ -3,19 +3,28 @@
 # release can pass with them all and fail with one. Run this from the package's folder.
 . test/support/releases.sh
 
+# Releases the program as it is, and then with a claim of its own.
+release_both_ways() {
+  release_and_expect "$1"
+  cp src/main.stet "$folder/plain"
+  add_claim
+  release_and_expect "$1"
+  mv "$folder/plain" src/main.stet
+}
+
 write_program is_ok <<'END'
 import local/shapes { Record, Schema, Shape, Value }
 
 fn is_ok(value: Value) -> Bool { value is :int(number) and number * number < 10 }
 END
-release_and_expect "$refused"
+release_both_ways "$refused"
 
 write_program 'is_ok(_, 5)' <<'END'
 import local/shapes { Record, Schema, Shape, Value }
 
 fn is_ok(value: Value, step: Int) -> Bool { value is :int(number) and number % step == 0 }
 END
-release_and_expect "$refused"
+release_both_ways "$refused"
 
 write_program is_ok <<'END'
 import url
@@ -26,12 +35,12 @@ fn is_ok(value: Value) -> Bool {
   url.parse(text) is not none
 }
 END
-release_and_expect "$refused"
+release_both_ways "$refused"
 
 # The same program, without its audit.
 grep -v 'audit()' src/main.stet > "$folder/edited"
 mv "$folder/edited" src/main.stet
-release_and_expect "$refusal"
+release_both_ways "$refusal"
 
 write_program is_ok <<'END'
 import json
@@ -43,7 +52,7 @@ fn is_ok(value: Value) -> Bool {
   true
 }
 END
-release_and_expect "$refused"
+release_both_ways "$refused"
 
 write_program is_ok <<'END'
 import unicode
@@ -54,7 +63,7 @@ fn is_ok(value: Value) -> Bool {
   unicode.lower(text) == text and unicode.grapheme_count(text) <= 20
 }
 END
-release_and_expect "$accepted"
+release_both_ways "$accepted"
 
 write_program is_ok <<'END'
 import local/shapes { Record, Schema, Shape, Value }
@@ -64,14 +73,14 @@ fn is_ok(value: Value) -> Bool {
   text.size < 10
 }
 END
-release_and_expect "$accepted"
+release_both_ways "$accepted"
 
 write_program 'is_ok(_, :text)' <<'END'
 import local/shapes { Check, Record, Schema, Shape, Value }
 
 fn is_ok(value: Value, check: Check) -> Bool { not check.accepts(value) }
 END
-release_and_expect "$refused"
+release_both_ways "$refused"
 
 write_catalog_program 'catalog.conforms(id, "Product") catch _ { false }'
-release_and_expect "$refused"
+release_both_ways "$refused"

@@ -54,3 +54,13 @@ release_and_expect() {
   out/main > "$folder/printed"
   printf '%s\n' "$1" | diff - "$folder/printed"
 }
+
+# Gives the program a claim of its own, about its exit code. Its release then proves the claims of
+# all that it calls in the package, with its check in them.
+add_claim() {
+  sed -e '/^fn main/a\
+  claim if succeeds { result <= 1 }\
+' -e 's/^fn main() {/fn main() -> u8 {/' -e '$d' src/main.stet > "$folder/edited"
+  printf '  if report.records.is_empty() { 1 } else { 0 }\n}\n' >> "$folder/edited"
+  mv "$folder/edited" src/main.stet
+}
