@@ -56,7 +56,7 @@ fn join_by_id(take parts: List<Record>) -> Map<Text, Record> fails FieldConflict
       by_id.put(copy part.id, part)
     }
 
-    // An importer's release proves this again, and without these the search is close to its limit.
+    // An importer may prove this again, and without these the search is close to its limit.
     proof fields_stay_joined(before, by_id, old parts, at)
     proof links_stay_joined(before, by_id, old parts, at)
   }

@@ -78,7 +78,7 @@ fn Report.link_causes(self, record: Record, shape: Shape, round: Size) -> List<C
 
   var causes = List<Cause>()
   for at, rule in shape.link_rules {
-    // An importer's release proves this again, and as a filter_map it can reach its limit.
+    // An importer may prove this again, and as a filter_map it can reach its limit.
     invariant are_about_links(
       causes,
       shape.link_rules[..at].filter(done => @was_short(record, done, round)),

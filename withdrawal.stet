@@ -3,17 +3,20 @@
 //
 // A round judges each candidate by what was assumed when the round began. So the order within a
 // round can't matter, and a withdrawal only ever rests on those of earlier rounds.
+//
+// Nothing here is `pub`. A `proved require` on a `pub` function has to be proved by each importer's
+// release, which then proves the claims of all that the program calls in this package.
 
 part proofs/withdrawal
 
 // The owner needs at least this many of the targets to conform.
-pub data Need { owner: Size, at_least: Size, targets: List<Size> }
+internal data Need { owner: Size, at_least: Size, targets: List<Size> }
 
 // Returns the round in which each candidate is withdrawn, or none for one that conforms. A flawed
 // candidate is withdrawn in round 0, whatever it links to.
 //
 // Each target of each need is discounted at most once, so the time is linear in the input's size.
-pub fn settle(is_flawed: [Bool], needs: [Need]) -> List<Size?> {
+internal fn settle(is_flawed: [Bool], needs: [Need]) -> List<Size?> {
   proved require are_within(needs, is_flawed.size)
   claim terminates
   claim result.size == is_flawed.size
@@ -203,31 +206,31 @@ fn discount(
 
 // The claims of settle are written in these terms.
 
-pub spec fn are_within(needs: [Need], count: Int) -> Bool {
+internal spec fn are_within(needs: [Need], count: Int) -> Bool {
   every need in needs {
     need.owner < count and every target in need.targets { target < count }
   }
 }
 
 // Whether a candidate hasn't been withdrawn.
-pub spec fn stands(rounds: [Size?], candidate: Int) -> Bool {
+internal spec fn stands(rounds: [Size?], candidate: Int) -> Bool {
   0 <= candidate < rounds.size and rounds[candidate] is none
 }
 
 // Whether a candidate was still assumed when a round began.
-pub spec fn stood(rounds: [Size?], candidate: Int, round: Int) -> Bool {
+internal spec fn stood(rounds: [Size?], candidate: Int, round: Int) -> Bool {
   0 <= candidate < rounds.size and not (rounds[candidate] is some(earlier) and earlier < round)
 }
 
-pub spec fn standing(rounds: [Size?], need: Need) -> Int {
+internal spec fn standing(rounds: [Size?], need: Need) -> Int {
   need.targets.count(target => stands(rounds, target))
 }
 
-pub spec fn standing_at(rounds: [Size?], need: Need, round: Int) -> Int {
+internal spec fn standing_at(rounds: [Size?], need: Need, round: Int) -> Int {
   need.targets.count(target => stood(rounds, target, round))
 }
 
-pub spec fn all_have_causes(is_flawed: [Bool], needs: [Need], rounds: [Size?]) -> Bool {
+internal spec fn all_have_causes(is_flawed: [Bool], needs: [Need], rounds: [Size?]) -> Bool {
   rounds.size == is_flawed.size and every candidate, entry in rounds {
     if entry is some(round) {
       is_flawed[candidate] or any need in needs {

@@ -1,6 +1,5 @@
 #!/bin/sh
-# Releases and runs README.md's example of an audit. With no custom check, its release proves the
-# package's claims by other searches than that of importer.sh.
+# Releases and runs README.md's example of an audit.
 set -eu
 
 package=$PWD

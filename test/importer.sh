@@ -1,6 +1,6 @@
 #!/bin/sh
 # Adds this package to a new program, as README.md says to, and then releases and runs that.
-# Its release proves some of the package's claims again, for the custom checks that it has.
+# It has a claim, so its release proves the package's again, for the custom checks that it has.
 set -eu
 
 package=$PWD
@@ -50,8 +50,10 @@ fn is_product(value: Value, catalog: Report) -> Bool {
   catalog.conforms(id, "Product") catch _ { false }
 }
 
-fn main() {
-  catalog = Schema([Shape("Product")]).validate([Record("bolt")])
+fn main() -> u8 {
+  claim if succeeds { result <= 1 }
+
+  catalog = Schema([Shape("Product")]).validate_parts([Record("bolt")])
   shape = Shape("Order")
     .applies_where("count", :custom("small when squared", has_small_square))
     .applies_where("count", :custom("quick to fall", falls_quickly))
@@ -65,6 +67,7 @@ fn main() {
   report = Schema([shape]).validate([order])
   Console.print(report.explain("a", "Order"))
   Console.print("{report.audit()}")
+  if report.records.is_empty() { 1 } else { 0 }
 }
 END
 
