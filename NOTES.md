@@ -18,6 +18,7 @@
 12. Selectors never change a verdict or an explanation.
 13. However I split my records into parts, they get the verdicts that they would get whole.
 14. Where no id is repeated, `validate` and `validate_parts` give the same answers.
+15. A program whose custom checks keep to README.md's rule can be released.
 
 ## Other rules
 - Every record is a candidate for every shape, whatever the shape's selectors. To keep a shape to one kind of record, give it a check on a field such as `kind`.

@@ -228,7 +228,7 @@ These hold for all records and shapes, in every call that returns. The claims ar
 ### Where the proofs stop
 - They take a custom check's answer as given. One that panics or never returns does the same to `validate` and `validate_parts`, and to the calls that work out refusals. In a selector, it does so only to `audit` and `applies_to`.
 - They say which messages are printed, but not how each is worded. So it's only tested that a message shows the right id, field and value.
-- Your release proves some of them again with your custom checks, and that can fail though the checks are sound. It can today if a check holds a report and the program calls `audit`, or if a check calls `refusal`, `trace` or `applies_to`. REVIEWS.md has those bugs.
+- Your release doesn't prove them again, unless it has something of your own to prove in a function that calls this package, such as a claim. Then it does, with your custom checks, which takes about a minute. You needn't trust the package either way, and `stet prove deps` proves them all in your project.
 - Only `conforms`, `shapes_of` and `records_of` are proved never to panic. Elsewhere a few indexes, lookups and sums are checked at run time, and would panic on a bug in the package. So a program that imports it can say `must only panic explicitly`, but not `must not panic`.
 - They rely on what Stet's own libraries claim, and on its model of maps, and don't cover running out of memory.
 
@@ -239,5 +239,5 @@ These hold for all records and shapes, in every call that returns. The claims ar
 - That a refusal comes in the first round that could make it, and that the order of records, links, shapes and rules doesn't change what an explanation says. Both are tested on generated records, where a plain model also checks the verdicts and replays each trace.
 - That selectors never change an explanation. That's tested on generated records too, where a plain model also checks each audit.
 - Which conflict is named when the parts have several, and which of its values is the earlier. Generated records are also split into parts, and their answers compared with those of a join by hand.
-- That a program which imports this can be released, which is tried for just three programs. test/importer.sh releases one whose custom checks may panic, loop and recurse, test/auditor.sh the example of an audit, and test/joiner.sh that of parts.
+- That a program which imports this can be released. test/lone_check.sh shows that one with no claims has none of the package's to prove. slow/checks.sh releases ordinary checks afresh, one at a time, with and without a claim. The other shell scripts in test/ release checks that may panic, loop and recurse, and the examples above.
 - Speed. test/large.stet runs a million records through the slowest layouts for validating and auditing, joins a million parts, and adds a million links to one record.

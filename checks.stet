@@ -114,6 +114,8 @@ fn is_at_most(number: Int, bound: F64) -> Bool {
 pub data FieldRule { name: Text, check: Check, is_optional: Bool = false }
 
 fn FieldRule.accepts(self, record: Record) -> Bool {
+  claim result == passes_field(record, self)
+
   if record.fields.get(@name) is some(value) { @check.accepts(value) } else { @is_optional }
 }
 
@@ -121,5 +123,7 @@ fn FieldRule.accepts(self, record: Record) -> Bool {
 pub data Selector { name: Text, check: Check }
 
 fn Selector.accepts(self, record: Record) -> Bool {
+  claim result == (record.fields.get(@name) is some(value) and passes_check(value, @check))
+
   record.fields.get(@name) is some(value) and @check.accepts(value)
 }

@@ -17,23 +17,29 @@ pub spec fn passes_fields(record: Record, shape: Shape) -> Bool {
   every rule in shape.field_rules { passes_field(record, rule) }
 }
 
-// A custom check may panic or never end, and then the field hasn't passed. Without `returns _`,
-// this would have no value there, and an importer would have to prove that its checks return.
 pub spec fn passes_field(record: Record, rule: FieldRule) -> Bool {
   if record.fields.get(rule.name) is some(value) {
-    rule.check.accepts(value) returns _ and rule.check.accepts(value)
+    passes_check(value, rule.check)
   } else {
     rule.is_optional
   }
 }
 
-// Whether a shape applies to a record. It says `returns _` for the same reason.
+// Whether a shape applies to a record.
 pub spec fn is_selected(record: Record, shape: Shape) -> Bool {
   any selector in shape.selectors {
-    record.fields.get(selector.name) is some(value)
-      and selector.check.accepts(value) returns _
-      and selector.check.accepts(value)
+    record.fields.get(selector.name) is some(value) and passes_check(value, selector.check)
   }
+}
+
+// A custom check may panic or never end, and then the value hasn't passed. Without `returns _`,
+// this would have no value there, and an importer would have to prove that its checks return.
+//
+// It's opaque so that an importer's checks stay out of the proofs that it makes again. For that,
+// a shape's checks are run only by FieldRule.accepts and Selector.accepts, which claim this.
+pub spec fn passes_check(value: Value, check: Check) -> Bool {
+  opaque
+  check.accepts(value) returns _ and check.accepts(value)
 }
 
 // For each kind of value, the checks that accept it. Check.accepts goes check by check instead.
