@@ -73,8 +73,62 @@ fn bad_orders() {
   confirm("{report.audit()}" == expected, "each bad order is a problem")
 }
 
+// Each call that works out refusals.
+type Question = refusal | refusals_of | trace | explain | audit
+
+// Asks about every record, none of which has the shape.
+fn Question.ask(self, report: Report, shape: Str) {
+  is_answered = match self {
+    :refusal => report.records.all((id, _) => report.refusal(id, shape) is not none)
+    :refusals_of => report.records.all((id, _) => not report.refusals_of(id).is_empty())
+    :trace => report.records.all((id, _) => not report.trace(id, shape).is_empty())
+    :explain => report.records.all((id, _) => report.explain(id, shape).contains("is refused"))
+    :audit => "{report.audit()}".starts_with("failed")
+  }
+
+  confirm(is_answered, "each record is refused")
+}
+
+// Both reports have the same records to ask about, and differ in something that shouldn't matter.
+fn confirm_same_cost(name: Str, small: Report, large: Report, shape: Str) {
+  for question in Question.all {
+    usual = time_of(() => question.ask(small, shape))
+    time = time_of(() => question.ask(large, shape))
+    confirm(time < usual * 3 + 50ms, "{name}: {question} takes {time}, against {usual}")
+  }
+
+  Console.print("{name}: makes no difference")
+}
+
+// Each way for a check to hold a lot, and still be quick to run.
+type Holding = many_choices | long_choice | list | text | report | check
+
+fn is_first_of(value: Value, values: List<Value>) -> Bool { values.first() == value }
+fn is_text(value: Value, text: Text) -> Bool { value is :text(given) and given == text }
+fn is_accepted(value: Value, check: Check) -> Bool { check.accepts(value) }
+
+// Half of the records lack the field, and the rest have a bad value, unless that's slow to check.
+fn Holding.validate(self, count: Size) -> Report {
+  check: Check = match self {
+    :many_choices => :one_of(codes(count))
+    :long_choice => :one_of(codes(10) + [:text("long text ".repeat(10 * count))])
+    :list => :custom("first", is_first_of(_, codes(count)))
+    :text => :custom("long", is_text(_, "long text ".repeat(10 * count)))
+    :report => :custom("a product", is_product(_, catalog_of(count)))
+    :check => :custom("accepted", is_accepted(_, :custom("first", is_first_of(_, codes(count)))))
+  }
+
+  checking("S", "x", check).validate(List.filled_by(2_000, at => {
+    record = Record("r{at}")
+    if at % 2 == 0 or self is :many_choices { record } else { record.field("x", :text("X")) }
+  }))
+}
+
 fn main() {
   // The peak is the whole process's, so the lowest limit comes first.
   confirm_cheap("bad postal codes", 200, () => bad_postal_codes())
   confirm_cheap("bad orders", 500, () => bad_orders())
+  for holding in Holding.all {
+    confirm_same_cost("holding {holding}", holding.validate(20), holding.validate(50_000), "S")
+  }
 }
