@@ -19,6 +19,7 @@
 13. However I split my records into parts, they get the verdicts that they would get whole.
 14. Where no id is repeated, `validate` and `validate_parts` give the same answers.
 15. A program whose custom checks keep to README.md's rule can be released.
+16. Beyond running its check, a refusal costs no more when the check holds more.
 
 ## Other rules
 - Every record is a candidate for every shape, whatever the shape's selectors. To keep a shape to one kind of record, give it a check on a field such as `kind`.
@@ -38,7 +39,7 @@
 - `:number` accepts an infinite float, and `:int` refuses a whole float such as 3.0.
 - `:not_blank` goes by Unicode's whitespace, so it accepts text that's only a zero-width space or a byte order mark.
 - To `:one_of`, every NaN is one value, and so are 0.0 and -0.0.
-- A `:one_of` with more than ten choices reads `one of N choices, starting with A, B, C, D, E`. N counts repeats and has commas between thousands, and A to E are the first five as given. A refusal's cause still holds the whole list.
+- A `:one_of` with more than ten choices reads `one of N choices, starting with A, B, C, D, E`. N counts repeats and has commas between thousands, and A to E are the first five as given. A refusal's cause still gives the whole list.
 - A message puts ids and text values in quotes, and escapes control characters and line breaks in them, so that each reads back as a JSON string.
 - A name or a label is quoted in that way only if it's empty, begins or ends with whitespace, or has a double quote, a control character or a line break. A custom check's description is never quoted, but its control characters and line breaks are escaped.
 - A shortage's message says "at most", since the links that remained may have been refused later.

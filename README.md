@@ -53,7 +53,7 @@ A shape has any number of rules, made by `field`, `optional_field`, `links` and 
 | `:one_of([:text("red"), :int(1)])` | One of those values, of the same kind |
 | `:custom("even", is_even)` | What your `fn is_even(value: Value) -> Bool` accepts. The text completes "must be …" |
 
-A message lists up to ten choices in full. A longer list reads `one of 1,200 choices, starting with "C0", "C1", "C2", "C3", "C4"`. The check still accepts every choice, and the refusal's cause holds the whole list.
+A message lists up to ten choices in full. A longer list reads `one of 1,200 choices, starting with "C0", "C1", "C2", "C3", "C4"`. The check still accepts every choice, and the refusal's cause gives the whole list.
 
 A custom check can't call `validate`, `validate_parts` or `audit` itself, or your release will fail to prove this package's claims. To check a field against other records, validate those first, and give the check that report, as `is_product` does in test/importer.sh.
 
@@ -121,6 +121,8 @@ Several parts may give a field the same value. If they give it different values,
 
 Each fails on an unknown id or shape. A `Refusal` has the `round` in which the assumption was withdrawn, and its `causes`. Each is a `:missing_field`, a `:bad_field` with its value, or a `:shortage`, which sorts the links into those that remained, those that were refused in earlier rounds, and those that dangle.
 
+A cause about a field has a `SharedRule`, whose `rule()` lends the whole `FieldRule`. So after `cause is :bad_field(broken, value)`, the check is `broken.rule().check`.
+
 ### Audits
 A report judges every record against every shape, so most of its refusals only say that a person isn't a team. To ask whether your data is valid, say whom each shape applies to, and call `audit`.
 
@@ -184,7 +186,7 @@ Joining takes time and memory in step with the size of the parts, however many b
 
 On average, `add_link` takes the same time however many links and fields the record has. A million links load into one record in under a second.
 
-Each cause has its own copy of its rule, with any list of choices. So explaining 20,000 refusals of a check with 1,000 choices takes nearly 1 GB for a moment, though each line is short. An audit with those 20,000 problems holds about as much until it's dropped.
+A refusal is worked out each time it's asked for, which runs its shape's checks again. Beyond that, it costs no more when they hold more, such as 40,000 choices or a whole catalog. Each call of `validate` or `validate_parts` copies the schema once, with all that it holds, so give it many records at a time. The report and its refusals share that copy, which lasts as long as any of them does. For that reason a report can't be a `const`, though shapes and schemas can.
 
 ## What's proved
 These hold for all records and shapes, in every call that returns. The claims are at the top of each function and in laws.stet, in terms that meaning.stet defines.
@@ -240,4 +242,4 @@ These hold for all records and shapes, in every call that returns. The claims ar
 - That selectors never change an explanation. That's tested on generated records too, where a plain model also checks each audit.
 - Which conflict is named when the parts have several, and which of its values is the earlier. Generated records are also split into parts, and their answers compared with those of a join by hand.
 - That a program which imports this can be released. test/lone_check.sh shows that one with no claims has none of the package's to prove. slow/checks.sh releases ordinary checks afresh, one at a time, with and without a claim. The other shell scripts in test/ release checks that may panic, loop and recurse, and the examples above.
-- Speed. test/large.stet runs a million records through the slowest layouts for validating and auditing, joins a million parts, and adds a million links to one record.
+- Speed. test/large.stet runs a million records through the slowest layouts for validating and auditing, joins a million parts, and adds a million links to one record. test/costs.stet compares the cost of refusals whose checks hold little and much.

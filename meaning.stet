@@ -125,7 +125,7 @@ pub spec fn Report.was_short(self, record: Record, rule: LinkRule, round: Int) -
 pub spec fn are_about_fields(causes: [Cause], rules: [FieldRule]) -> Bool {
   causes.size == rules.size and every at, cause in causes {
     match cause {
-      :missing_field(rule) | :bad_field(rule, _) => identical(rule, rules[at])
+      :missing_field(broken) | :bad_field(broken, _) => identical(broken.rule(), rules[at])
       :shortage(_) => false
     }
   }
@@ -152,11 +152,12 @@ pub spec fn Report.is_real_cause(
 
 pub spec fn is_real_field_cause(record: Record, shape: Shape, cause: Cause) -> Bool {
   match cause {
-    :missing_field(rule) =>
-      has_field_rule(shape, rule) and not rule.is_optional and not record.fields.has(rule.name)
-    :bad_field(rule, value) => has_field_rule(shape, rule)
-      and identical(record.fields.get(rule.name), some(value))
-      and not passes_field(record, rule)
+    :missing_field(broken) => has_field_rule(shape, broken.rule())
+      and not broken.rule().is_optional
+      and not record.fields.has(broken.rule().name)
+    :bad_field(broken, value) => has_field_rule(shape, broken.rule())
+      and identical(record.fields.get(broken.rule().name), some(value))
+      and not passes_field(record, broken.rule())
     :shortage(_) => false
   }
 }
@@ -194,7 +195,7 @@ pub spec fn Report.has_concrete_cause(self, refusal: Refusal) -> Bool {
   record = @records.get(refusal.id) else return false
   any cause in refusal.causes {
     match cause {
-      :missing_field(rule) | :bad_field(rule, _) => not passes_field(record, rule)
+      :missing_field(broken) | :bad_field(broken, _) => not passes_field(record, broken.rule())
       :shortage(shortage) => linked(record, shortage.rule.label).count(to => @records.has(to))
         < needed(record, shortage.rule)
     }

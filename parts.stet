@@ -25,14 +25,14 @@ pub fn Schema.validate_parts(self, take parts: List<Record>) -> Report fails Fie
   claim fails == has_conflict(old parts)
   claim if fails error { is_real_conflict(old parts, error) }
   claim if succeeds {
-    identical(result.schema, self) and is_join_of(result.records, old parts)
+    identical(result.schema.value, self) and is_join_of(result.records, old parts)
   }
 
   claim if not has_repeated_id(old parts) { succeeds and is_index_of(result.records, old parts) }
 
   by_id = join_by_id(parts)
   rounds = withdrawal_rounds(self, by_id)
-  Report { schema: self, records: by_id, rounds }
+  Report { schema: Frozen.of(self), records: by_id, rounds }
 }
 
 fn join_by_id(take parts: List<Record>) -> Map<Text, Record> fails FieldConflict {

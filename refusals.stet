@@ -7,7 +7,23 @@ part of shapes
 // are facts about the record itself. In a later one they're shortages left by earlier rounds.
 pub data Refusal { id: Text, shape: Text, round: Size, causes: List<Cause> }
 
-pub type Cause = missing_field(FieldRule) | bad_field(FieldRule, Value) | shortage(Shortage)
+pub type Cause = missing_field(SharedRule) | bad_field(SharedRule, Value) | shortage(Shortage)
+
+// Points to a field rule in the report's schema. A copy of the rule would cost as much as all that
+// its check holds, which may be a whole catalog. Shapes and schemas can't keep their rules frozen
+// instead, since they could then no longer be constants.
+pub type SharedRule { schema: Frozen<Schema>, shape_at: Size, rule_at: Size }
+  where shape_at < schema.shapes.size
+    and rule_at < schema.shapes.value_at(shape_at).field_rules.size
+
+// Lends the whole rule, even after its report is gone.
+pub fn SharedRule.rule(self) -> read FieldRule {
+  @schema.shapes.value_at(@shape_at).field_rules[@rule_at]
+}
+
+SharedRule is Equal {
+  fn equals(self, other: SharedRule) -> Bool { @rule() == other.rule() }
+}
 
 // Sorts the ids that a record links to under the rule's label. Fewer remain than the rule needs,
 // which is its minimum, or all of them if it's for every link.
@@ -56,18 +72,37 @@ fn Report.find_refusal(self, id: Str, shape: Str) -> Refusal? {
 
   round = try @round_of(id, shape)
   record = @records[id]
-  rules = @schema.shapes[shape]
+  shape_at = @schema.shapes.position(shape) else panic("the shape's name was checked")
+  rules = @schema.shapes.value_at(shape_at)
   proof refused_broke_a_rule(self, id, shape, round)
-  causes = field_causes(record, rules) + @link_causes(record, rules, round)
+  causes = @field_causes(record, shape_at) + @link_causes(record, rules, round)
   Refusal { id, shape, round, causes }
 }
 
-fn field_causes(record: Record, shape: Shape) -> List<Cause> {
+fn Report.field_causes(self, record: Record, shape_at: Size) -> List<Cause> {
+  proved require shape_at < @schema.shapes.size
+
+  spec shape = @schema.shapes.value_at(shape_at)
   claim result.is_empty() == passes_fields(record, shape)
   claim every cause in result { is_real_field_cause(record, shape, cause) }
   claim are_about_fields(result, shape.field_rules.filter(rule => not passes_field(record, rule)))
 
-  shape.field_rules.filter_map(rule => field_cause(record, rule))
+  var causes = List<Cause>()
+  for rule_at in 0..@schema.shapes.value_at(shape_at).field_rules.size {
+    invariant are_about_fields(
+      causes,
+      shape.field_rules[..rule_at].filter(done => not passes_field(record, done)),
+    )
+
+    invariant every cause in causes { is_real_field_cause(record, shape, cause) }
+    invariant causes.is_empty()
+      == every done in shape.field_rules[..rule_at] { passes_field(record, done) }
+
+    rule = SharedRule { schema: @schema, shape_at, rule_at }
+    if field_cause(record, rule) is some(cause) { causes.push(cause) }
+  }
+
+  causes
 }
 
 fn Report.link_causes(self, record: Record, shape: Shape, round: Size) -> List<Cause> {
@@ -95,20 +130,22 @@ fn Report.link_causes(self, record: Record, shape: Shape, round: Size) -> List<C
   causes
 }
 
-fn field_cause(record: Record, rule: FieldRule) -> Cause? {
+fn field_cause(record: Record, shared: SharedRule) -> Cause? {
+  spec rule = shared.rule()
+
   claim (result is none) == passes_field(record, rule)
   claim if result is some(cause) {
     match cause {
-      :missing_field(broken) => identical(broken, rule) and not record.fields.has(rule.name)
+      :missing_field(broken) => identical(broken.rule(), rule) and not record.fields.has(rule.name)
       :bad_field(broken, found) =>
-        identical(broken, rule) and identical(record.fields.get(rule.name), some(found))
+        identical(broken.rule(), rule) and identical(record.fields.get(rule.name), some(found))
       :shortage(_) => false
     }
   }
 
-  if rule.accepts(record) { return none }
-  value = record.fields.get(rule.name) else return :missing_field(rule)
-  :bad_field(rule, value)
+  if shared.rule().accepts(record) { return none }
+  value = record.fields.get(shared.rule().name) else return :missing_field(shared)
+  :bad_field(shared, value)
 }
 
 // Judges a link rule as it stood when a round began. Counting a target that was refused in that

@@ -5,7 +5,7 @@ part of shapes
 // The verdict on every record for every shape. Each such pair is a *candidate*, and rounds has the
 // round in which each was withdrawn, or none for one that conforms.
 pub type Report {
-  pub readonly schema: Schema,
+  pub readonly schema: Frozen<Schema>,  // Its refusals share this.
   pub readonly records: Map<Text, Record>,
   rounds: List<Size?>,
 }
@@ -36,12 +36,12 @@ pub fn Schema.validate(self, take records: List<Record>) -> Report fails Duplica
   claim fails == has_repeated_id(old records)
   claim if fails error { is_repeated(old records, error.id) }
   claim if succeeds {
-    identical(result.schema, self) and is_index_of(result.records, old records)
+    identical(result.schema.value, self) and is_index_of(result.records, old records)
   }
 
   by_id = index_by_id(records)
   rounds = withdrawal_rounds(self, by_id)
-  Report { schema: self, records: by_id, rounds }
+  Report { schema: Frozen.of(self), records: by_id, rounds }
 }
 
 pub fn Report.conforms(self, id: Str, shape: Str) -> Bool fails LookupError {

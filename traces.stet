@@ -111,11 +111,15 @@ Cause is Shown {
     claim if self is :shortage(shortage) { result == "{shortage}" }
 
     match self {
-      :missing_field(rule) => "{named(rule.name)} is missing, but must be {rule.check}"
-      :bad_field(rule, value) => "{named(rule.name)} is {value}, but must be {rule.check}"
+      :missing_field(broken) => field_text(broken.rule(), "missing")
+      :bad_field(broken, value) => field_text(broken.rule(), "{value}")
       :shortage(shortage) => "{shortage}"
     }
   }
+}
+
+fn field_text(rule: FieldRule, found: Str) -> Text {
+  "{named(rule.name)} is {found}, but must be {rule.check}"
 }
 
 Shortage is Shown {

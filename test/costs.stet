@@ -45,6 +45,12 @@ fn bad_postal_codes() {
 
     """
   confirm("{audit}".starts_with(start), "each address is a problem")
+  for problem in audit.problems {
+    has_choices = problem.causes is [:bad_field(broken, _)]
+      and broken.rule().check is :one_of(choices)
+      and choices.size == 40_000
+    confirm(has_choices, "each cause gives all the choices")
+  }
 }
 
 fn catalog_of(count: Size) -> Report {

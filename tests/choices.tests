@@ -31,8 +31,8 @@ test "a cause holds all the choices that its message leaves out" {
   report = validate_field("code", codes, [Record("a"), Record("b").field("code", :text("C1199"))])
   expect report.refusal("a", "P") is some(refusal)
     and refusal.causes is [cause]
-    and cause is :missing_field(rule)
-    and rule.check is :one_of(held)
+    and cause is :missing_field(broken)
+    and broken.rule().check is :one_of(held)
     and held == codes
     and "{cause}"
       == `code is missing, but must be one of 1,200 choices, starting with "C0", "C1", "C2", "C3", "C4"`

@@ -14,13 +14,37 @@ test "a refusal has the bad value, and the check that it failed" {
   report = team_schema().validate([member("kid", 9, ["kid"])])
   refusal = try report.refusal("kid", "Member")
   rule = FieldRule { name: "age", check: :int_between(18, 120) }
-  expect refusal.round == 0 and refusal.causes == [:bad_field(rule, :int(9))]
+  expect refusal.round == 0
+    and refusal.causes is [:bad_field(broken, :int(9))]
+    and broken.rule() == rule
+}
+
+// A schema can be a constant, which it couldn't if it held anything frozen.
+const two_shapes: Schema = Schema([
+  Shape("A").field("a", :int).field("b", :text),
+  Shape("B").field("b", :text).field("c", :bool).optional_field("c", :int),
+])
+
+fn causes_as(shape: Str) -> List<Cause> {
+  two_shapes.validate([Record("r").field("c", :bool(true))]).trace("r", shape)[0].causes
+}
+
+test "each cause has its own rule, even after its report is gone" {
+  expect causes_as("B") is [:missing_field(first), :bad_field(second, _)]
+    and first.rule() == FieldRule { name: "b", check: :text }
+    and second.rule() == FieldRule { name: "c", check: :int, is_optional: true }
+}
+
+test "causes are compared by their rules, and not by where those are in a schema" {
+  expect causes_as("A")[1] == causes_as("B")[0] and causes_as("A")[0] != causes_as("B")[0]
 }
 
 test "a refusal has every rule that was broken, with fields first" {
   refusal = try team_schema().validate([Record("red")]).refusal("red", "Team")
   title = FieldRule { name: "title", check: :not_blank }
-  expect refusal.causes == [:missing_field(title), members_short([], [], [])]
+  expect refusal.causes is [:missing_field(broken), shortage]
+    and broken.rule() == title
+    and shortage == members_short([], [], [])
 }
 
 test "a refusal lists several rules of each kind in their order, and none that was met" {
