@@ -79,6 +79,47 @@ fn bad_orders() {
   confirm("{report.audit()}" == expected, "each bad order is a problem")
 }
 
+fn untitled_team(member_count: Size) -> Report {
+  schema = Schema([
+    Shape("Team").field("title", :not_blank).links("member", at_least: 2, to: "Member"),
+    Shape("Member").field("age", :int_between(18, 120)).links("team", at_least: 1, to: "Team"),
+  ])
+
+  var records: List<Record> = [Record("blue").field("title", :text(""))]
+  for at in 0..member_count {
+    records[0].add_link("member", "p{at}")
+    records.push(Record("p{at}").field("age", :int(30)).link("team", "blue"))
+  }
+
+  schema.validate(records)
+}
+
+// Going through the team's links for each member would take minutes, so the time is checked along
+// the way.
+fn ask_of_each_member<E>(is_right: fn(Report, Str) -> Bool fails E) {
+  report = untitled_team(80_000)
+  start = usage().time
+  for at, id in report.records["blue"].linked_ids("member") {
+    confirm(is_right(report, id), "{id} is told of the title")
+    if at % 100 == 0 {
+      confirm(usage().time - start < 2s, "all are told in two seconds")
+    }
+  }
+}
+
+fn is_explained(report: Report, id: Str) -> Bool {
+  report.explain(id, "Member") == """
+    "{id}" is refused as Member:
+      team needs 1 link to Team, but has none; refused: "blue"
+    "blue" is refused as Team:
+      title is "", but must be text that isn't blank
+    """
+}
+
+fn is_traced(report: Report, id: Str) -> Bool {
+  report.trace(id, "Member") is [member, team] and member.id == id and team.id == "blue"
+}
+
 // Each call that works out refusals.
 type Question = refusal | refusals_of | trace | explain | audit
 
@@ -134,6 +175,8 @@ fn main() {
   // The peak is the whole process's, so the lowest limit comes first.
   confirm_cheap("bad postal codes", 200, () => bad_postal_codes())
   confirm_cheap("bad orders", 500, () => bad_orders())
+  confirm_cheap("explaining a large team", 500, () => ask_of_each_member(is_explained))
+  confirm_cheap("tracing a large team", 500, () => ask_of_each_member(is_traced))
   for holding in Holding.all {
     confirm_same_cost("holding {holding}", holding.validate(20), holding.validate(50_000), "S")
   }
