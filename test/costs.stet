@@ -171,6 +171,42 @@ fn Holding.validate(self, count: Size) -> Report {
   }))
 }
 
+// Each way for a team to be refused that has nothing to do with its members.
+type Fault = missing_title | blank_title | no_coach | unknown_coach | refused_coach
+
+// Ten thousand people belong to the team, and it links to some of them under several labels. Each
+// of its rules for those is met by its first two links, if it needs any.
+fn Fault.validate(self, link_count: Size) -> Report {
+  schema = Schema([
+    Shape("Team")
+      .field("title", :not_blank)
+      .links("member", at_least: 2, to: "Member")
+      .links("fan", at_least: 0, to: "Coach")
+      .links("coach", at_least: 1, to: "Coach"),
+    Shape("Member")
+      .applies_where("age", :anything)
+      .every_link("team", to: "Team")
+      .field("age", :int),
+    Shape("Coach").field("badge", :int),
+  ])
+
+  titled = Record("blue").field("title", :text("Blue Jays"))
+  var team = match self {
+    :missing_title => Record("blue").link("coach", "good")
+    :blank_title => Record("blue").field("title", :text("")).link("coach", "good")
+    :no_coach => titled
+    :unknown_coach => titled.link("coach", "gone")
+    :refused_coach => titled.link("coach", "bad")
+  }
+
+  for at in 0..link_count {
+    for label in ["member", "fan", "unmentioned"] { team.add_link(label, "p{at}") }
+  }
+
+  people = List.filled_by(10_000, at => Record("p{at}").field("age", :int(30)).link("team", "blue"))
+  schema.validate([team, Record("good").field("badge", :int(1)), Record("bad")] + people)
+}
+
 fn main() {
   // The peak is the whole process's, so the lowest limit comes first.
   confirm_cheap("bad postal codes", 200, () => bad_postal_codes())
@@ -179,5 +215,9 @@ fn main() {
   confirm_cheap("tracing a large team", 500, () => ask_of_each_member(is_traced))
   for holding in Holding.all {
     confirm_same_cost("holding {holding}", holding.validate(20), holding.validate(50_000), "S")
+  }
+
+  for fault in Fault.all {
+    confirm_same_cost("links, with {fault}", fault.validate(2), fault.validate(10_000), "Member")
   }
 }
