@@ -188,6 +188,13 @@ On average, `add_link` takes the same time however many links and fields the rec
 
 A refusal is worked out each time it's asked for, which runs its shape's checks again. Beyond that, it costs no more when they hold more, such as 40,000 choices or a whole catalog. Each call of `validate` or `validate_parts` copies the schema once, with all that it holds, so give it many records at a time. The report and its refusals share that copy, which lasts as long as any of them does. For that reason a report can't be a `const`, though shapes and schemas can.
 
+A refusal also costs as much as the links that it lists, or looks at to settle a rule.
+- A rule that was broken lists all the links under its label.
+- A `links` rule that was met looks at them in order, until it has its minimum. So that's quick, unless many links that dangle or were refused earlier come first.
+- An `every_link` rule looks at all of them, even if it was met.
+
+A trace or an explanation costs as much as the refusals in it. If the first example's team has a blank title and 80,000 members, explaining every member takes under a second in all. But where a team's refusal does look at all its links, as under `every_link`, so does each member's trace. Then ask for each member's `refusal`, or call `audit`.
+
 ## What's proved
 These hold for all records and shapes, in every call that returns. The claims are at the top of each function and in laws.stet, in terms that meaning.stet defines.
 
@@ -242,4 +249,4 @@ These hold for all records and shapes, in every call that returns. The claims ar
 - That selectors never change an explanation. That's tested on generated records too, where a plain model also checks each audit.
 - Which conflict is named when the parts have several, and which of its values is the earlier. Generated records are also split into parts, and their answers compared with those of a join by hand.
 - That a program which imports this can be released. test/lone_check.sh shows that one with no claims has none of the package's to prove. slow/checks.sh releases ordinary checks afresh, one at a time, with and without a claim. The other shell scripts in test/ release checks that may panic, loop and recurse, and the examples above.
-- Speed. test/large.stet runs a million records through the slowest layouts for validating and auditing, joins a million parts, and adds a million links to one record. test/costs.stet compares the cost of refusals whose checks hold little and much.
+- Speed. test/large.stet runs a million records through the slowest layouts for validating and auditing, joins a million parts, and adds a million links to one record. test/costs.stet compares the cost of refusals whose checks hold little and much, and whose records have few links and many.

@@ -161,9 +161,9 @@ fn Report.link_cause(self, record: Record, rule: LinkRule, round: Size) -> Cause
       and @is_real_shortage(record, shortage, round)
   }
 
+  if @had_enough_links(record, rule, round) { return none }
   ids = record.linked_ids(rule.label)
   remaining = ids.filter(id => @records.has(id) and not @is_refused_before(id, rule.shape, round))
-  if remaining.size >= rule.needed_of(record) { return none }
   refused = ids.filter(id => @records.has(id) and @is_refused_before(id, rule.shape, round))
   dangling = ids.filter(id => not @records.has(id))
 
@@ -171,6 +171,28 @@ fn Report.link_cause(self, record: Record, rule: LinkRule, round: Size) -> Cause
   prove remaining == ids.filter(id => @had_shape(id, rule.shape, round))
   prove refused == ids.filter(id => @records.has(id) and not @had_shape(id, rule.shape, round))
   :shortage(Shortage { rule, remaining, refused, dangling })
+}
+
+// Stops at the link that meets the rule, and copies none. A large record's refusal is worked out
+// again for each trace that reaches it.
+fn Report.had_enough_links(self, record: Record, rule: LinkRule, round: Size) -> Bool {
+  proved require @schema.shapes.has(rule.shape)
+  claim result != @was_short(record, rule, round)
+
+  var lacking: Int = rule.needed_of(record)
+  ids = record.links.get(rule.label) else return lacking == 0
+  for at in 0..ids.size {
+    invariant 0 <= lacking
+    invariant lacking
+      == needed(record, rule)
+        - linked(record, rule.label)[..at].count(to => @had_shape(to, rule.shape, round))
+
+    if lacking == 0 { return true }
+    id = ids.key_at(at)
+    if @records.has(id) and not @is_refused_before(id, rule.shape, round) { lacking -= 1 }
+  }
+
+  lacking == 0
 }
 
 fn Report.is_refused_before(self, id: Str, shape: Str, round: Size) -> Bool {
