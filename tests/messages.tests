@@ -231,3 +231,30 @@ test "an integer is in a range just when the printed numbers say so" (drawn: Int
     }
   }
 }
+
+fn cause_of(take value: Value, take check: Check) -> Text {
+  report = Schema([Shape("S").field("x", check)]).validate([Record("a").field("x", value)])
+  "{report.trace("a", "S")[0].causes[0]}"
+}
+
+test "a hidden character can't make a value look like the choice that it isn't" {
+  (choice, value, words) = each(
+    ("red", "\u{feff}red", `x is "\ufeffred", but must be "red"`),
+    ("red", "red\u{200b}", `x is "red\u200b", but must be "red"`),
+    ("dark red", "dark\u{a0}red", `x is "dark\u00a0red", but must be "dark red"`),
+    ("red", "rosé 赤", `x is "rosé 赤", but must be "red"`),
+  )
+  expect cause_of(:text(value), :one_of([:text(choice)])) == words
+}
+
+test "a hidden character shows in an id, and in a name" {
+  report = Schema([Shape("S").field("\u{feff}x", :int)]).validate([Record("a\u{ad}b")])
+  expect report.explain("a\u{ad}b", "S").lines()
+    == [`"a\u00adb" is refused as S:`, `  "\ufeffx" is missing, but must be an integer`]
+}
+
+test "a zero shows its sign, though either zero is accepted for the other" {
+  expect cause_of(:float(-0.0), :int) == "x is -0.0, but must be an integer"
+  expect cause_of(:float(0.0), :int) == "x is 0.0, but must be an integer"
+  expect Check.one_of([:float(0.0)]).accepts(:float(each(0.0, -0.0)))
+}
