@@ -7,6 +7,20 @@ import shapes {
   Value,
 }
 
+// Unicode's White_Space, apart from the plain space, and its Default_Ignorable_Code_Point. They're
+// written out so that the tests don't share the package's way of finding them.
+fn needs_escape(char: Char) -> Bool {
+  match Int(char) {
+    0x9..=0xd | 0x85 | 0xa0 | 0x1680 | 0x2000..=0x200a | 0x2028 | 0x2029 => true
+    0x202f | 0x205f | 0x3000 => true
+    0xad | 0x34f | 0x61c | 0x115f | 0x1160 | 0x17b4 | 0x17b5 | 0x180b..=0x180f => true
+    0x200b..=0x200f | 0x202a..=0x202e | 0x2060..=0x206f | 0x3164 | 0xfe00..=0xfe0f => true
+    0xfeff | 0xffa0 | 0xfff0..=0xfff8 | 0x1bca0..=0x1bca3 | 0x1d173..=0x1d17a => true
+    0xe0000..=0xe0fff => true
+    else => char.is_unsafe_to_print()
+  }
+}
+
 // Takes a message apart as a reader would. Returns its own words, with a _ for each quotation, and
 // what those quotations say.
 fn read_back(message: Str) -> (Text, List<Text>) {
@@ -17,7 +31,7 @@ fn read_back(message: Str) -> (Text, List<Text>) {
       continue
     }
 
-    expect not char.is_unsafe_to_print()
+    expect not needs_escape(char)
     is_end = char == '"' and not open.is_empty() and not is_escaped
     is_escaped = char == '\\' and not is_escaped
     open.push_char(char)
@@ -32,7 +46,19 @@ fn read_back(message: Str) -> (Text, List<Text>) {
 }
 
 fn hostile(text: Str) -> Text {
-  text + each("", "\n", "\r", `", "`, `\`, "\u{1b}[2J", "\u{85}", "\u{2028}", "\u{202e}")
+  text + each(
+    "",
+    "\n",
+    "\r",
+    `", "`,
+    `\`,
+    "\u{1b}[2J",
+    "\u{85}",
+    "\u{2028}",
+    "\u{202e}",
+    "\u{a0}",
+    "\u{feff}",
+  )
 }
 
 test "an id can't add a line to an explanation by being listed in a shortage" {
@@ -92,7 +118,7 @@ test "a conflict keeps its own words, whatever the id, the field and the values 
     == ("the parts of _ give _ as both _ and _", [id, field, earlier, later])
 }
 
-test "every character is quoted so that it's safe to print, and reads back" {
+test "every character is quoted so that it can be seen, and reads back" {
   for block in 0..0x110 {
     var text = ""
     for code in block * 0x1000..(block + 1) * 0x1000 {
@@ -102,6 +128,36 @@ test "every character is quoted so that it's safe to print, and reads back" {
     is_read_back = read_back("{Value.text(text)}") == ("_", [text])
     expect is_read_back
   }
+}
+
+test "every other character stays as it is, in a value, a name and a description" {
+  for block in 0..0x110 {
+    var text = "a"
+    for code in block * 0x1000..(block + 1) * 0x1000 {
+      char = Char.of(u32(code)) else continue
+      if not needs_escape(char) and char is not '"' | '\\' { text.push_char(char) }
+    }
+
+    is_kept = "{Value.text(text)}" == "\"{text}\""
+      and shown(text) == text
+      and "{Check.custom(text, refuses)}" == text
+    expect is_kept
+  }
+}
+
+test "any one hidden character gets a name quoted, and shows in a description" {
+  for code in 0..0x110000 {
+    char = Char.of(u32(code)) else continue
+    if not needs_escape(char) { continue }
+    text = "a{char}b"
+    expect read_back(shown(text)) == ("_", [text])
+    expect read_back("\"{Check.custom(text, refuses)}\"") == ("_", [text])
+  }
+}
+
+test "a finite float reads back as the very same float" (drawn: F64) {
+  number = each(drawn, 0.0, 5e-324, 1.0, 1e19, F64.max_value()) * each(1.0, -1.0)
+  expect not number.is_finite() or "{Value.float(number)}".to_float()?.bits() == number.bits()
 }
 
 // This one stands for a stray byte in a file's name. As \u10fe80, it would read as U+10FE and "80".
@@ -138,7 +194,7 @@ test "a name that is asked for can't add a line to the failure" {
 
 // Without the quotes, this would seem to deny that Team is a shape.
 expect "{LookupError.unknown_shape("Team ")}" == `no shape is named "Team "`
-expect "{LookupError.unknown_shape("\u{a0}Team")}" == "no shape is named \"\u{a0}Team\""
+expect "{LookupError.unknown_shape("\u{a0}Team")}" == `no shape is named "\u00a0Team"`
 
 test "a field's name can't add a verdict to an explanation" {
   shape = Shape("Admin").field("x\n\"a\" conforms to Admin\n", :int).field("first name", :text)
@@ -154,7 +210,7 @@ fn shown(name: Str) -> Text {
   text = Text("{LookupError.unknown_shape(name)}".trim_prefix("no shape is named "))
   if text == name {
     chars = name.char_list()
-    expect not chars.any(char => char.is_unsafe_to_print() or char == '"')
+    expect not chars.any(char => needs_escape(char) or char == '"')
     expect chars.first()?.is_space() == false and chars.last()?.is_space() == false
   } else {
     expect read_back(text) == ("_", [Text(name)])
@@ -193,8 +249,8 @@ fn refuses(_value: Value) -> Bool { false }
 test "a description is safe to print, and is left alone if it was already" (drawn: Text) {
   description = hostile(drawn)
   text = "{Check.custom(description, refuses)}"
-  expect not text.chars.any(char => char.is_unsafe_to_print())
-  expect text == description or description.chars.any(char => char.is_unsafe_to_print())
+  expect not text.chars.any(char => needs_escape(char))
+  expect text == description or description.chars.any(char => needs_escape(char))
 }
 
 expect "{Check.custom("\"on\"\nor \"off\"", refuses)}" == `"on"\u000aor "off"`
