@@ -20,6 +20,7 @@
 14. Where no id is repeated, `validate` and `validate_parts` give the same answers.
 15. A program whose custom checks keep to README.md's rule can be released.
 16. Beyond running its check, a refusal costs no more when the check holds more.
+17. No character of an id, a name or a text value is invisible in a message, and what's quoted reads back exactly.
 
 ## Other rules
 - Every record is a candidate for every shape, whatever the shape's selectors. To keep a shape to one kind of record, give it a check on a field such as `kind`.
@@ -40,8 +41,7 @@
 - `:not_blank` goes by Unicode's whitespace, so it accepts text that's only a zero-width space or a byte order mark.
 - To `:one_of`, every NaN is one value, and so are 0.0 and -0.0.
 - A `:one_of` with more than ten choices reads `one of N choices, starting with A, B, C, D, E`. N counts repeats and has commas between thousands, and A to E are the first five as given. A refusal's cause still gives the whole list.
-- A message puts ids and text values in quotes, and escapes control characters and line breaks in them, so that each reads back as a JSON string.
-- A name or a label is quoted in that way only if it's empty, begins or ends with whitespace, or has a double quote, a control character or a line break. A custom check's description is never quoted, but its control characters and line breaks are escaped.
+- A value or a choice of -0.0 shows its sign. A range's bound of -0.0 reads `0`, since its sign makes no difference.
 - A shortage's message says "at most", since the links that remained may have been refused later.
 - A selector's check is run only by `audit` and `applies_to`. A record that lacks the field isn't selected, even by `:anything`.
 - A shortage cites only the links that it lists as refused, and not one that remained and was refused later.

@@ -123,6 +123,13 @@ Each fails on an unknown id or shape. A `Refusal` has the `round` in which the a
 
 A cause about a field has a `SharedRule`, whose `rule()` lends the whole `FieldRule`. So after `cause is :bad_field(broken, value)`, the check is `broken.rule().check`.
 
+### Messages
+A message puts ids and text values in quotes, so that each reads back exactly as a JSON string. It escapes control characters, all whitespace but the plain space, and each character that Unicode calls default ignorable. So a cell that begins with a byte order mark reads `x is "\ufeffred", but must be "red"`.
+
+A name or a label is quoted only if it has one of those characters or a double quote, begins or ends with a space, or is empty. A custom check's description is never quoted, but those characters are escaped in it too.
+
+Other characters stay as they are, so two texts may still look alike. A Latin `a` can pass for a Cyrillic one, `é` may be one character or two, and a font may draw a symbol such as the empty Braille pattern as a blank.
+
 ### Audits
 A report judges every record against every shape, so most of its refusals only say that a person isn't a team. To ask whether your data is valid, say whom each shape applies to, and call `audit`.
 
@@ -243,7 +250,7 @@ These hold for all records and shapes, in every call that returns. The claims ar
 
 ## What's only tested
 - Which text `:not_blank` accepts, and which integers `:number_between` accepts. Each is compared with a plain version.
-- The words of `explain` and of other messages, and that no id, text value, name or description can add a line to one. Generated ids and names, and every Unicode character, are read back from their quotes.
+- The words of `explain` and of other messages, and that no id, text value, name or description can add a line to one. Generated ids and names, and every Unicode character, are read back from their quotes. Which characters are escaped is compared with Unicode's lists.
 - The order of an explanation's lines and ids, and how a long list of choices is shortened. Explanations with 1,200 causes, links or choices are compared word for word.
 - That a refusal comes in the first round that could make it, and that the order of records, links, shapes and rules doesn't change what an explanation says. Both are tested on generated records, where a plain model also checks the verdicts and replays each trace.
 - That selectors never change an explanation. That's tested on generated records too, where a plain model also checks each audit.

@@ -8,14 +8,8 @@ pub data FieldConflict { id: Text, field: Text, earlier: Value, later: Value }
 
 FieldConflict is Shown {
   fn text(self) -> Text {
-    "the parts of {quoted(@id)} give {named(@field)} as both "
-      + "{exact_text(@earlier)} and {exact_text(@later)}"
+    "the parts of {quoted(@id)} give {named(@field)} as both {@earlier} and {@later}"
   }
-}
-
-// Both zeros usually print as 0.0, which wouldn't show why they conflict.
-fn exact_text(value: Value) -> Text {
-  if is_identical(value, :float(-0.0)) { "-0.0" } else { "{value}" }
 }
 
 // Joins all the parts with one id into one record, which takes the place of the first of them, and

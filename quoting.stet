@@ -1,5 +1,5 @@
 // How a message shows what it was given. Any of it may come from outside, so none of it can add a
-// line to the message.
+// line to the message, or hide in it.
 
 part of shapes
 
@@ -13,14 +13,14 @@ fn quoted(text: Str) -> Text {
 fn named(name: Str) -> Text {
   is_plain = not name.is_empty()
     and unicode.trim(name) == name
-    and not name.chars.any(char => char == '"' or char.is_unsafe_to_print())
+    and not name.chars.any(char => char == '"' or needs_escape(char))
   if is_plain { name } else { quoted(name) }
 }
 
 fn escaped(text: Str) -> Text {
   var safe = ""
   for char in text.chars {
-    if char.is_unsafe_to_print() {
+    if needs_escape(char) {
       // An escape has just four digits, so a character above U+FFFF takes two, as it does in JSON.
       for unit in "{char}".to_utf16() { safe.add("\\u{Int(unit).hex(4)}") }
     } else {
@@ -29,4 +29,11 @@ fn escaped(text: Str) -> Text {
   }
 
   safe
+}
+
+// Whether the character could disturb a terminal, pass for a plain space, or not be seen at all.
+fn needs_escape(char: Char) -> Bool {
+  char.is_unsafe_to_print()
+    or (char.is_space() and char != ' ')
+    or unicode.is_default_ignorable(char)
 }

@@ -9,6 +9,8 @@ Value is Shown {
     match self {
       :text(text) => quoted(text)
       :int(number) => "{number}"
+      // A float's own text leaves out this sign, though a custom check can tell the zeros apart.
+      :float(number) if number.bits() == (-0.0).bits() => "-0.0"
       // Without its point, a whole float would look like the integer that it isn't.
       :float(number) if prints_as_integer(number) => "{float_text(number)}.0"
       :float(number) => float_text(number)
