@@ -28,7 +28,6 @@
 - A link to a record that wasn't given isn't an error. It doesn't count toward a minimum, it breaks a rule for every link in round 0, and a shortage names it.
 - A record's link to itself counts. It's the shortest cycle.
 - An explanation lists all that was wrong when the assumption was withdrawn. A link that was lost later is left out, since this very refusal may have caused the loss.
-- A custom check may not call `validate`, `validate_parts` or `audit`. The program can't be released, because their claims would then be defined in terms of themselves.
 - `add_link` changes a record in place, in a time that doesn't grow with the links or fields that the record has.
 - Ids, names and labels are compared exactly as they're spelled, and may be empty.
 - Setting a record's field again replaces its value. Giving a shape two rules for one field asks for both.

@@ -55,9 +55,17 @@ A shape has any number of rules, made by `field`, `optional_field`, `links` and 
 
 A message lists up to ten choices in full. A longer list reads `one of 1,200 choices, starting with "C0", "C1", "C2", "C3", "C4"`. The check still accepts every choice, and the refusal's cause gives the whole list.
 
-A custom check can't call `validate`, `validate_parts` or `audit` itself, or your release will fail to prove this package's claims. To check a field against other records, validate those first, and give the check that report, as `is_product` does in test/importer.sh.
-
 `Schema(…)` fails if two shapes share a name, a rule links to a shape that isn't there, or a range in a field rule or a selector is empty. `validate` fails only if two records share an id.
+
+### Custom checks
+**A custom check may make any call of this package, except one that makes a schema or runs a shape's checks.** That goes for the functions that it calls, too.
+
+| A check | These calls |
+|-|-|
+| May not make | `Schema(…)`, `validate`, `validate_parts`, `refusal`, `refusals_of`, `trace`, `explain`, `audit` and `applies_to` |
+| May make | All the others: `conforms`, `shapes_of`, `records_of`, a check's `accepts`, `linked_ids`, `rule`, `passed`, building records and shapes, and printing anything |
+
+A call from the first row can stop a release that has to prove this package's claims, most of which would then be defined in terms of themselves. To check a field against other records, validate those first, give the check that report, and have it ask `conforms`, as `is_product` does in test/importer.sh.
 
 ### Loading from rows
 Linked data often comes as rows of "from, label, to". Keep the records in a map, and call `add_link`, which changes one in place.

@@ -84,3 +84,35 @@ release_both_ways "$refused"
 
 write_catalog_program 'catalog.conforms(id, "Product") catch _ { false }'
 release_both_ways "$refused"
+
+# This check makes every call that README.md allows one to.
+write_program 'is_ok(_, known_catalog(), known_catalog().audit())' <<'END'
+import local/shapes { Audit, Record, Report, Schema, Shape, Value }
+
+fn known_catalog() -> Report {
+  product = Shape("Product").applies_where("name", :anything).field("name", :not_blank)
+  Schema([product]).validate([Record("nut").field("name", :text(""))])
+}
+
+fn is_ok(value: Value, catalog: Report, audit: Audit) -> Bool {
+  :text(id) = value else return false
+  var record = Record(id).field("n", value).link("to", id)
+  record.add_link("to", "{value} {audit}")
+  shape = Shape(id)
+    .field("n", :int)
+    .optional_field("m", :int)
+    .links("to", at_least: record.linked_ids("to").size, to: id)
+    .every_link("to", to: id)
+    .applies_where("n", :anything)
+  is_name = audit.problems is [problem]
+    and problem.causes is [:bad_field(broken, _)]
+    and broken.rule().check.accepts(value)
+  is_known = (
+    catalog.conforms(id, "Product")
+      or catalog.records_of("Product").has(id)
+      or catalog.shapes_of(id) == [shape.name]
+  ) catch error { "{error}".is_empty() }
+  is_name and (is_known or audit.passed())
+}
+END
+release_both_ways "$refused"
