@@ -9,6 +9,9 @@ pub type Report {
   pub readonly records: Map<Text, Record>,
   rounds: List<Size?>,
 }
+  // This stands alone so that `conforms` can rely on it, even where a custom check calls
+  // `conforms`.
+  claim @rounds.size == @records.size * @schema.shapes.size
   claim is_settled(@schema, @records, @rounds)
 
 // A link to that id could mean either record, so the verdicts would depend on their order.

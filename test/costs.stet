@@ -152,7 +152,10 @@ type Holding = many_choices | long_choice | list | text | report | check
 
 fn is_first_of(value: Value, values: List<Value>) -> Bool { values.first() == value }
 fn is_text(value: Value, text: Text) -> Bool { value is :text(given) and given == text }
-fn is_accepted(value: Value, check: Check) -> Bool { check.accepts(value) }
+
+fn is_first_choice(value: Value, check: Check) -> Bool {
+  check is :one_of(choices) and choices.first() == value
+}
 
 // Half of the records lack the field, and the rest have a bad value, unless that's slow to check.
 fn Holding.validate(self, count: Size) -> Report {
@@ -162,7 +165,7 @@ fn Holding.validate(self, count: Size) -> Report {
     :list => :custom("first", is_first_of(_, codes(count)))
     :text => :custom("long", is_text(_, "long text ".repeat(10 * count)))
     :report => :custom("a product", is_product(_, catalog_of(count)))
-    :check => :custom("accepted", is_accepted(_, :custom("first", is_first_of(_, codes(count)))))
+    :check => :custom("first", is_first_choice(_, :one_of(codes(count))))
   }
 
   checking("S", "x", check).validate(List.filled_by(2_000, at => {
