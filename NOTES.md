@@ -1,7 +1,7 @@
 # Notes
 
 ## Open questions
-- What should happen when two parts of one record give a field different values? The ticket doesn't say. Keeping the first or the last would let the parts' order change a verdict, against rule 5, and could hide a bad value. So for now `validate_parts` fails, and names the record, the field and both values.
+None.
 
 ## Rules that must always hold
 1. A record that is given a shape passes all of that shape's field checks, and has enough links to records that were given the shapes that it asks for. Where a rule asks for every link, only all of them are enough.
@@ -31,7 +31,7 @@
 - `add_link` changes a record in place, in a time that doesn't grow with the links or fields that the record has.
 - Ids, names and labels are compared exactly as they're spelled, and may be empty.
 - Setting a record's field again replaces its value. Giving a shape two rules for one field asks for both.
-- Parts may repeat a field only with the very same value, even if no shape mentions it. Every NaN is one value. 30 and 30.0 conflict, and so do 0.0 and -0.0, which a custom check can tell apart.
+- Parts that give a field different values fail. They may repeat it only with the very same value, even if no shape mentions it. Every NaN is one value. 30 and 30.0 conflict, and so do 0.0 and -0.0, which a custom check can tell apart.
 - Of several conflicts, `validate_parts` names the first that it meets, with the earlier value first.
 - Two link rules on one label are counted separately, so one link may count toward both.
 - Shapes are listed in the schema's order, and records and links in the order they were given. A refusal's field causes come before its shortages.

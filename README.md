@@ -67,6 +67,8 @@ A message lists up to ten choices in full. A longer list reads `one of 1,200 cho
 
 A call from the first row can stop a release that has to prove this package's claims, most of which would then be defined in terms of themselves. To check a field against other records, validate those first, give the check that report, and have it ask `conforms`, as `is_product` does in test/importer.sh.
 
+A check may be given any value, even one that another rule for its field refuses. So `.field("n", :int)` doesn't keep text from a later check on `n`. Have it return false for a value that it doesn't expect.
+
 ### Loading from rows
 Linked data often comes as rows of "from, label, to". Keep the records in a map, and call `add_link`, which changes one in place.
 

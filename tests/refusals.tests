@@ -1,4 +1,4 @@
-import shapes { Cause, FieldRule, LinkRule, Record, Schema, Shape, Shortage }
+import shapes { Cause, FieldRule, LinkRule, Record, Schema, Shape, Shortage, Value }
 import ./teams { member, team, team_schema }
 
 fn members_short(
@@ -99,4 +99,13 @@ test "a record has a refusal for just the shapes that it lacks" {
   expect report.refusal("blue", "Team") fails :unknown_record("blue")
   expect report.refusal("red", "Club") fails :unknown_shape("Club")
   expect report.refusals_of("blue") fails :unknown_record("blue")
+}
+
+fn is_not_text(value: Value) -> Bool { value is not :text(_) }
+
+test "a custom check is given a value that an earlier rule for its field refused" {
+  shape = Shape("S").field("n", :int).field("n", :custom("other than text", is_not_text))
+  refusal = try Schema([shape]).validate([Record("r").field("n", :text("1"))]).refusal("r", "S")
+  expect refusal.causes.map(cause => "{cause}")
+    == [`n is "1", but must be an integer`, `n is "1", but must be other than text`]
 }
