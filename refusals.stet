@@ -75,20 +75,20 @@ fn Report.find_refusal(self, id: Str, shape: Str) -> Refusal? {
   shape_at = @schema.shapes.position(shape) else panic("the shape's name was checked")
   rules = @schema.shapes.value_at(shape_at)
   proof refused_broke_a_rule(self, id, shape, round)
-  causes = @field_causes(record, shape_at) + @link_causes(record, rules, round)
+  causes = field_causes(record, @schema, shape_at) + @link_causes(record, rules, round)
   Refusal { id, shape, round, causes }
 }
 
-fn Report.field_causes(self, record: Record, shape_at: Size) -> List<Cause> {
-  proved require shape_at < @schema.shapes.size
+fn field_causes(record: Record, schema: Frozen<Schema>, shape_at: Size) -> List<Cause> {
+  proved require shape_at < schema.shapes.size
 
-  spec shape = @schema.shapes.value_at(shape_at)
+  spec shape = schema.shapes.value_at(shape_at)
   claim result.is_empty() == passes_fields(record, shape)
   claim every cause in result { is_real_field_cause(record, shape, cause) }
   claim are_about_fields(result, shape.field_rules.filter(rule => not passes_field(record, rule)))
 
   var causes = List<Cause>()
-  for rule_at in 0..@schema.shapes.value_at(shape_at).field_rules.size {
+  for rule_at in 0..schema.shapes.value_at(shape_at).field_rules.size {
     invariant are_about_fields(
       causes,
       shape.field_rules[..rule_at].filter(done => not passes_field(record, done)),
@@ -98,7 +98,7 @@ fn Report.field_causes(self, record: Record, shape_at: Size) -> List<Cause> {
     invariant causes.is_empty()
       == every done in shape.field_rules[..rule_at] { passes_field(record, done) }
 
-    rule = SharedRule { schema: @schema, shape_at, rule_at }
+    rule = SharedRule { schema, shape_at, rule_at }
     if field_cause(record, rule) is some(cause) { causes.push(cause) }
   }
 
