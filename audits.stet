@@ -276,6 +276,7 @@ fn Report.marked_refusals(self, is_marked: [Bool]) -> List<Refusal> {
       0 <= @number(refusal) < candidate and is_marked[@number(refusal)]
     }
 
+    // None that's marked has been skipped.
     invariant every done in 0..candidate {
       if is_marked[done] { lists(refusals, @id_at(done), @name_at(done)) }
     }

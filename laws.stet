@@ -139,17 +139,6 @@ pub proof fn audit_passes_just_valid_records(report: Report) {
     if audit.problems.first() is some(first) { prove report.is_failure(first.id, first.shape) }
     if audit.knock_ons.first() is some(first) { prove report.is_failure(first.id, first.shape) }
     if audit.strays.first() is some(first) { prove report.is_stray(first) }
-    prove every id, _ in report.records {
-      if report.is_stray(id) { audit.strays.has(id) }
-    }
-
-    prove every id, _ in report.records {
-      every name, _ in report.schema.shapes {
-        if report.is_failure(id, name) {
-          lists(audit.problems, id, name) or lists(audit.knock_ons, id, name)
-        }
-      }
-    }
   }
 }
 

@@ -94,9 +94,10 @@ fn field_causes(record: Record, schema: Frozen<Schema>, shape_at: Size) -> List<
       shape.field_rules[..rule_at].filter(done => not passes_field(record, done)),
     )
 
-    invariant every cause in causes { is_real_field_cause(record, shape, cause) }
-    invariant causes.is_empty()
-      == every done in shape.field_rules[..rule_at] { passes_field(record, done) }
+    // Each cause is real, and there's none only while every rule has passed.
+    invariant (every cause in causes { is_real_field_cause(record, shape, cause) })
+      and causes.is_empty()
+        == every done in shape.field_rules[..rule_at] { passes_field(record, done) }
 
     rule = SharedRule { schema, shape_at, rule_at }
     if field_cause(record, rule) is some(cause) { causes.push(cause) }

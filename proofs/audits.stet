@@ -285,6 +285,7 @@ proof fn blame_carries_over(
         and report.blames_at(report.number(refusal), other)
     }
   } by {
+    // What's blamed is a record and a shape of the report, so it has a candidate.
     blamed_was_refused_earlier(report, refusal, (id, name))
     names_have_candidate(report, id, name)
     names_have_candidate(report, refusal.id, refusal.shape)
@@ -421,17 +422,11 @@ proof fn causes_match_rules(report: Report, refusal: Refusal) {
   }
 
   prove every rule in shape.link_rules {
-    report.is_met_if_excused(record, rule, refusal.round)
-      or report.was_short(record, rule, refusal.round)
-  }
-
-  prove every rule in shape.link_rules {
     if report.was_short(record, rule, refusal.round) {
       any cause in refusal.causes { cause is :shortage(shortage) and shortage.rule == rule }
     }
   }
 
-  prove passes_fields(record, shape) == every cause in refusal.causes { cause is :shortage(_) }
   prove report.is_inherited(refusal.id, refusal.shape)
     == (passes_fields(record, shape)
       and every rule in shape.link_rules { report.is_met_if_excused(record, rule, refusal.round) })
