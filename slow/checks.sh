@@ -35,12 +35,12 @@ fn is_ok(value: Value) -> Bool {
   url.parse(text) is not none
 }
 END
-release_both_ways "$refused"
+release_both_ways "$accepted"  # "nut" is a relative URL.
 
 # The same program, without its audit.
 grep -v 'audit()' src/main.stet > "$folder/edited"
 mv "$folder/edited" src/main.stet
-release_both_ways "$refusal"
+release_both_ways '"a" conforms to Order'
 
 write_program is_ok <<'END'
 import json
