@@ -163,15 +163,37 @@ fn Report.link_cause(self, record: Record, rule: LinkRule, round: Size) -> Cause
   }
 
   if @had_enough_links(record, rule, round) { return none }
-  ids = record.linked_ids(rule.label)
-  remaining = ids.filter(id => @records.has(id) and not @is_refused_before(id, rule.shape, round))
-  refused = ids.filter(id => @records.has(id) and @is_refused_before(id, rule.shape, round))
-  dangling = ids.filter(id => not @records.has(id))
+  :shortage(@sort_links(record, rule, round))
+}
 
-  // Without these two steps, the search for this proof runs close to its limit.
-  prove remaining == ids.filter(id => @had_shape(id, rule.shape, round))
-  prove refused == ids.filter(id => @records.has(id) and not @had_shape(id, rule.shape, round))
-  :shortage(Shortage { rule, remaining, refused, dangling })
+fn Report.sort_links(self, record: Record, rule: LinkRule, round: Size) -> Shortage {
+  proved require @schema.shapes.has(rule.shape)
+
+  spec all = linked(record, rule.label)
+  claim result.rule == rule
+  claim result.remaining == all.filter(id => @had_shape(id, rule.shape, round))
+  claim result.refused
+    == all.filter(id => @records.has(id) and not @had_shape(id, rule.shape, round))
+  claim result.dangling == all.filter(id => not @records.has(id))
+
+  var remaining = List<Text>(), refused = List<Text>(), dangling = List<Text>()
+  for at, id in record.linked_ids(rule.label) {
+    // As three filters, this is proved with some custom checks and not with others.
+    invariant remaining == all[..at].filter(done => @had_shape(done, rule.shape, round))
+      and refused
+        == all[..at].filter(done => @records.has(done) and not @had_shape(done, rule.shape, round))
+      and dangling == all[..at].filter(done => not @records.has(done))
+
+    if @was_assumed(id, rule.shape, round) {
+      remaining.push(id)
+    } else if @records.has(id) {
+      refused.push(id)
+    } else {
+      dangling.push(id)
+    }
+  }
+
+  Shortage { rule, remaining, refused, dangling }
 }
 
 // Stops at the link that meets the rule, and copies none. A large record's refusal is worked out
@@ -190,12 +212,15 @@ fn Report.had_enough_links(self, record: Record, rule: LinkRule, round: Size) ->
 
     if lacking == 0 { return true }
     id = ids.key_at(at)
-    if @records.has(id) and not @is_refused_before(id, rule.shape, round) { lacking -= 1 }
+    if @was_assumed(id, rule.shape, round) { lacking -= 1 }
   }
 
   lacking == 0
 }
 
-fn Report.is_refused_before(self, id: Str, shape: Str, round: Size) -> Bool {
-  @round_of(id, shape) is some(refused_in) and refused_in < round
+// Whether a link to that id still counted when the round began.
+fn Report.was_assumed(self, id: Str, shape: Str, round: Size) -> Bool {
+  claim result == @had_shape(id, shape, round)
+
+  @records.has(id) and not (@round_of(id, shape) is some(refused_in) and refused_in < round)
 }
