@@ -1,4 +1,5 @@
 # Reviews
+Bugs 1 to 5 have since been dealt with, and so have the hidden characters. README.md says what holds today.
 
 ## 2027-01-08, at fe75f43
 Three bugs, all with custom checks. No wrong verdict, explanation or audit was found.
