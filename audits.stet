@@ -33,7 +33,13 @@ Audit is Shown {
     for refusal in @problems { text.add("\n{refusal}") }
     for id in @strays { text.add("\nno shape applies to {quoted(id)}") }
     if not @cited.is_empty() { text.add("\ncited:") }
-    for refusal in @cited { text.add("\n{refusal}") }
+    for at, refusal in @cited {
+      // Without this, the proof takes a longer search than an importer's `stet prove deps` makes.
+      invariant every done in @cited[..at] { text.contains("\n{done}") }
+
+      text.add("\n{refusal}")
+    }
+
     text
   }
 }
