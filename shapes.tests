@@ -144,3 +144,13 @@ test "a range may hold one value" {
   check: Check = each(:int_between(1, 1), :length_between(0, 0), :number_between(1.0, 1.0))
   expect Schema([Shape("A").field("n", check)]).shapes.size == 1
 }
+
+test "of several slips, a repeated name comes first, then a link, a field and a selector" {
+  unlinked = Shape("A").applies_where("s", :int_between(2, 1)).field("n", :int_between(2, 1))
+  linking = unlinked.links("to", at_least: 1, to: "B")
+  expect Schema([linking, Shape("A")]) fails twice and "{twice}" == "two shapes are named A"
+  expect Schema([linking]) fails unknown
+    and "{unknown}" == "A links to B, but no shape has that name"
+  expect Schema([unlinked]) fails empty
+    and "{empty}" == "A gives its field n a range with nothing in it"
+}

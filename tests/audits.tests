@@ -260,3 +260,62 @@ test "a stray's id can't add a line to an audit" {
     `no shape applies to "a\"\u2028\npassed: 1 record"`,
   ]
 }
+
+fn audit_with_lead_aged(age: Int) -> Audit {
+  Schema([
+    Shape("Person").applies_where("age", :anything).field("age", :int_between(18, 120)),
+    Shape("Team")
+      .applies_where("title", :anything)
+      .every_link("lead", to: "Person")
+      .every_link("room", to: "Room"),
+    Shape("Room").links("site", at_least: 1, to: "Site"),
+    Shape("Site").applies_where("city", :anything).field("city", :text),
+  ])
+    .validate([
+      Record("blue").field("title", :text("Blue")).link("lead", "di").link("room", "hq"),
+      Record("di").field("age", :int(age)),
+      Record("hq").field("city", :text("Oslo")).link("site", "di"),
+    ])
+    .audit()
+}
+
+test "mending one problem brings another to light" {
+  expect "{audit_with_lead_aged(7)}" == """
+    failed: 1 problem, 1 knock-on, 0 strays
+    "di" is refused as Person:
+      age is 7, but must be an integer from 18 to 120
+    """
+  expect "{audit_with_lead_aged(30)}" == """
+    failed: 1 problem, 0 knock-ons, 0 strays
+    "blue" is refused as Team:
+      room needs every link to be to Room; refused: "hq"
+    cited:
+    "di" is refused as Site:
+      city is missing, but must be text
+    "hq" is refused as Room:
+      site needs 1 link to Site, but has none; refused: "di"
+    """
+}
+
+test "a link that remained isn't cited, though it's refused later" {
+  report = Schema([
+    Shape("Team").applies_where("title", :anything).links("member", at_least: 2, to: "Member"),
+    Shape("Member").field("age", :int_between(18, 120)).links("team", at_least: 1, to: "Team"),
+  ])
+    .validate([
+      Record("blue").field("title", :text("Blue")).link("member", "cy").link("member", "di"),
+      Record("cy").field("age", :int(41)).link("team", "blue"),
+      Record("di").field("age", :int(7)).link("team", "blue"),
+    ])
+  expect not report.conforms("cy", "Member")
+  expect "{report.audit()}" == """
+    failed: 1 problem, 0 knock-ons, 2 strays
+    "blue" is refused as Team:
+      member needs 2 links to Member, but has at most 1; refused: "di"
+    no shape applies to "cy"
+    no shape applies to "di"
+    cited:
+    "di" is refused as Member:
+      age is 7, but must be an integer from 18 to 120
+    """
+}

@@ -314,3 +314,23 @@ test "a zero shows its sign, though either zero is accepted for the other" {
   expect cause_of(:float(0.0), :int) == "x is 0.0, but must be an integer"
   expect Check.one_of([:float(0.0)]).accepts(:float(each(0.0, -0.0)))
 }
+
+test "a bound of zero has no sign though a choice does, and infinities and NaN are spelled out" {
+  infinity = F64.infinity()
+  expect cause_of(:int(2), :number_between(-0.0, 1.0)) == "x is 2, but must be a number from 0 to 1"
+  expect cause_of(:int(2), :number_between(-1.0, -0.0))
+    == "x is 2, but must be a number from -1 to 0"
+  expect cause_of(:int(0), :one_of([:float(-0.0), :int(1)])) == "x is 0, but must be one of -0.0, 1"
+  expect cause_of(:float(-infinity), :number_between(0.0, infinity))
+    == "x is -Infinity, but must be a number from 0 to Infinity"
+  expect cause_of(:float(F64.nan()), :number) == "x is NaN, but must be a number"
+}
+
+test "escaping a character doesn't change how a check counts it" {
+  expect cause_of(:text("\u{feff}red"), :length_between(1, 3))
+    == `x is "\ufeffred", but must be text of 1 to 3 characters`
+  expect cause_of(:text("\u{a0}"), :not_blank) == `x is "\u00a0", but must be text that isn't blank`
+  report = Schema([Shape("S").field("x", :not_blank)])
+    .validate([Record("a").field("x", :text("\u{200b}"))])
+  expect report.conforms("a", "S")
+}

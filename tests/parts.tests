@@ -128,3 +128,11 @@ test "of several conflicts, the first that's met is named" {
     later: :int(42),
   }
 }
+
+test "a part gives a field only the last value that it was set to" {
+  schema = Schema([Shape("S").field("n", :int_between(2, 2))])
+  first = Record("a").field("n", :int(1)).field("n", :int(2))
+  expect schema.validate_parts([first, Record("a").field("n", :int(2))]).conforms("a", "S")
+  expect schema.validate_parts([first, Record("a").field("n", :int(1))]) fails error
+    and "{error}" == `the parts of "a" give n as both 2 and 1`
+}

@@ -70,3 +70,9 @@ test "shapes and refusals are in the schema's order, and records in the order th
   expect report.refusals_of("empty").map(refusal => refusal.shape) == ["M", "Z", "A", "Q"]
   expect report.records_of("A") == ["m", "z", "a", "q"]
 }
+
+test "if the id and the shape are both unknown, the id is named" {
+  report = Schema([Shape("S")]).validate([Record("a")])
+  expect report.conforms("b", "T") fails asked and "{asked}" == `no record has the id "b"`
+  expect report.explain("b", "T") fails explained and "{explained}" == `no record has the id "b"`
+}

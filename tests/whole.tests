@@ -71,3 +71,13 @@ test "a refusal has a line for each bad field, and then for each shortage" {
   expect Schema([form]).validate([record]).explain("a", "Form")
     == "\"a\" is refused as Form:{bad_fields}{shortages}"
 }
+
+test "a shortage of one link in 1,200 gives both counts with commas" {
+  var hub = Record("hub")
+  others = List.filled_by(1_199, at => Record("r{at}"))
+  for other in others { hub.add_link("to", other.id) }
+  schema = Schema([Shape("Hub").links("to", at_least: 1_200, to: "Any"), Shape("Any")])
+  refusal = try schema.validate([hub] + others).refusal("hub", "Hub")
+  expect refusal.causes.map(cause => "{cause}")
+    == ["to needs 1,200 links to Any, but has at most 1,199"]
+}
