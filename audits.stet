@@ -89,7 +89,9 @@ fn Report.is_failure_at(self, candidate: Size) -> Bool {
   proved require candidate < @rounds.size
   claim result == @is_failure(@id_at(candidate), @name_at(candidate))
 
-  @rounds[candidate] is not none and @shape_at(candidate).applies_to(@record_at(candidate))
+  if @rounds[candidate] is none { return false }
+  (record_at, shape_at) = positions_of(@schema, candidate)
+  @schema.shapes.value_at(shape_at).applies_to(@records.value_at(record_at))
 }
 
 fn Report.strays(self) -> List<Text> {
@@ -159,9 +161,10 @@ fn Report.inherits(self, candidate: Size, is_failure: [Bool], is_inherited: [Boo
   proved require @marks_inherited_before(is_inherited, @rounds[candidate] else 0)
   claim result == @is_inherited_at(candidate)
 
-  proof candidate_has_names(self, candidate)
-  record = @record_at(candidate)
-  shape = @shape_at(candidate)
+  proof numbering_is_one_to_one(self)
+  (record_at, shape_at) = positions_of(@schema, candidate)
+  record = @records.value_at(record_at)
+  shape = @schema.shapes.value_at(shape_at)
   round = @round_at(candidate)
   shape.field_rules.all(rule => rule.accepts(record)) and shape.link_rules.all(rule => {
     @count_excused(record, rule, round, is_failure, is_inherited) >= rule.needed_of(record)
@@ -206,7 +209,7 @@ fn Report.is_excused(
       or @is_inherited_before(id, shape, round))
 
   if not @records.has(id) { return false }
-  proof names_have_candidate(self, id, shape)
+  proof numbering_is_one_to_one(self)
   target = @candidate_of(id, shape)
   was_refused = @rounds[target] is some(earlier) and earlier < round
   not was_refused or is_failure[target] or is_inherited[target]
@@ -298,19 +301,12 @@ fn Report.refusal_at(self, candidate: Size) -> Refusal {
   claim result.id == @id_at(candidate) and result.shape == @name_at(candidate)
   claim @is_faithful(result) and @number(result) == candidate
 
-  id = @records.key_at(candidate / @schema.shapes.size)
-  shape = @schema.shapes.key_at(candidate % @schema.shapes.size)
+  (record_at, shape_at) = positions_of(@schema, candidate)
+  id = @records.key_at(record_at)
+  shape = @schema.shapes.key_at(shape_at)
   @find_refusal(id, shape) else panic("the candidate was refused")
 }
 
 fn Report.round_at(self, candidate: Size) -> Size {
   @rounds[candidate] else panic("the candidate was refused")
-}
-
-fn Report.record_at(self, candidate: Size) -> read Record {
-  @records.value_at(candidate / @schema.shapes.size)
-}
-
-fn Report.shape_at(self, candidate: Size) -> read Shape {
-  @schema.shapes.value_at(candidate % @schema.shapes.size)
 }

@@ -316,13 +316,6 @@ spec fn has_grounds(
   }
 }
 
-// A candidate's number, or -1 if there's no such record or shape.
-spec fn number_of(schema: Schema, records: Map<Text, Record>, id: Str, shape: Str) -> Int {
-  record_at = records.position(id) else return -1
-  shape_at = schema.shapes.position(shape) else return -1
-  record_at * schema.shapes.size + shape_at
-}
-
 // Whether each shape has a name of its own, links only to these shapes, and has no empty range.
 pub spec fn is_well_formed(shapes: [Shape]) -> Bool {
   shapes.all_distinct(shape => shape.name) and every shape in shapes {
@@ -458,4 +451,52 @@ pub spec fn is_real_conflict(parts: [Record], conflict: FieldConflict) -> Bool {
   gives_field(parts, conflict.id, conflict.field, conflict.earlier)
     and gives_field(parts, conflict.id, conflict.field, conflict.later)
     and not identical(conflict.earlier, conflict.later)
+}
+
+// ---- Candidates' numbers ----
+// This says for the proofs what candidates.stet does for the code.
+
+// A candidate's number, or -1 if there's no such record or shape.
+spec fn number_of(schema: Schema, records: Map<Text, Record>, id: Str, shape: Str) -> Int {
+  record_at = records.position(id) else return -1
+  shape_at = schema.shapes.position(shape) else return -1
+  record_at * schema.shapes.size + shape_at
+}
+
+// The number of the candidate that a refusal is about.
+spec fn Report.number(self, refusal: Refusal) -> Int {
+  number_of(@schema, @records, refusal.id, refusal.shape)
+}
+
+// The id of a candidate's record. It means nothing for a number that no candidate has.
+spec fn Report.id_at(self, candidate: Int) -> Text {
+  opaque
+  if not 0 <= candidate < @rounds.size { return "" }
+  @records.key_at(candidate / @schema.shapes.size)
+}
+
+// The name of a candidate's shape, likewise.
+spec fn Report.name_at(self, candidate: Int) -> Text {
+  opaque
+  if not 0 <= candidate < @rounds.size { return "" }
+  @schema.shapes.key_at(candidate % @schema.shapes.size)
+}
+
+// A number reads back from its id and name, and they read back from it.
+proof fn numbering_is_one_to_one(report: Report) {
+  claim every candidate in 0..report.rounds.size {
+    number_of(report.schema, report.records, report.id_at(candidate), report.name_at(candidate))
+      == candidate
+  }
+
+  claim every id: Text {
+    every name: Text {
+      if report.records.has(id) and report.schema.shapes.has(name) {
+        candidate = number_of(report.schema, report.records, id, name)
+        0 <= candidate < report.rounds.size
+          and report.id_at(candidate) == id
+          and report.name_at(candidate) == name
+      }
+    }
+  }
 }

@@ -2,8 +2,8 @@
 
 part of shapes
 
-// The verdict on every record for every shape. Each such pair is a *candidate*, and rounds has the
-// round in which each was withdrawn, or none for one that conforms.
+// The verdict on every record for every shape. For each such candidate, rounds has the round in
+// which it was withdrawn, or none if it conforms.
 pub type Report {
   pub readonly schema: Frozen<Schema>,  // Its refusals share this.
   pub readonly records: Map<Text, Record>,
@@ -98,17 +98,6 @@ fn Report.check_names(self, id: Str, shape: Str) fails LookupError {
 
 fn Report.round_of(self, id: Str, shape: Str) -> Size? { @rounds[@candidate_of(id, shape)] }
 
-fn Report.candidate_of(self, id: Str, shape: Str) -> Size {
-  record_at = @records.position(id) else panic("the id was checked")
-  shape_at = @schema.shapes.position(shape) else panic("the shape's name was checked")
-  candidate_at(@schema, record_at, shape_at)
-}
-
-// Candidates are numbered record by record, and within a record in the schema's order.
-fn candidate_at(schema: Schema, record_at: Int, shape_at: Int) -> Size {
-  record_at * schema.shapes.size + shape_at
-}
-
 fn index_by_id(take records: List<Record>) -> Map<Text, Record> fails DuplicateRecord {
   claim fails == has_repeated_id(old records)
   claim if fails error { is_repeated(old records, error.id) }
@@ -130,38 +119,19 @@ fn withdrawal_rounds(schema: Schema, records: Map<Text, Record>) -> List<Size?> 
   claim is_settled(schema, records, result)
 
   var is_flawed = List<Bool>(), needs = List<Need>()
-  for owner in 0..records.size * schema.shapes.size {
-    invariant is_flawed.size == owner
+  for owner in 0..candidate_count(schema, records) {
+    invariant is_flawed.size == owner and every need in needs { need.owner < owner }
     invariant withdrawal.are_within(needs, records.size * schema.shapes.size)
-    invariant every done, flawed in is_flawed { flawed == not is_sound_at(schema, records, done) }
-    invariant every need in needs { stands_for_a_rule(schema, records, need) }
-    invariant every done in 0..owner {
-      if not is_flawed[done] {
-        has_needs_for(schema, records, needs, done, rules_at(schema, done))
-      }
-    }
+    invariant are_translated(schema, records, is_flawed, needs)
 
-    record = records.value_at(owner / schema.shapes.size)
-    shape = schema.shapes.value_at(owner % schema.shapes.size)
+    (record_at, shape_at) = positions_of(schema, owner)
+    record = records.value_at(record_at)
+    shape = schema.shapes.value_at(shape_at)
     is_sound = shape.field_rules.all(rule => rule.accepts(record))
     is_flawed.push(not is_sound)
 
     // Most records fail most shapes on a field, and then their links needn't be looked at.
-    if not is_sound { continue }
-    for at, rule in shape.link_rules {
-      invariant withdrawal.are_within(needs, records.size * schema.shapes.size)
-      invariant every need in needs { stands_for_a_rule(schema, records, need) }
-      invariant every done in 0..owner {
-        if not is_flawed[done] {
-          has_needs_for(schema, records, needs, done, rules_at(schema, done))
-        }
-      }
-
-      invariant has_needs_for(schema, records, needs, owner, shape.link_rules[..at])
-
-      targets = targets_of(schema, records, record, rule)
-      needs.push(Need { owner, at_least: rule.needed_of(record), targets })
-    }
+    if is_sound { add_needs(edit needs, schema, records, owner, record, shape) }
   }
 
   rounds = withdrawal.settle(is_flawed, needs)
@@ -172,6 +142,31 @@ fn withdrawal_rounds(schema: Schema, records: Map<Text, Record>) -> List<Size?> 
   }
 
   rounds
+}
+
+// Adds a need for each of the shape's link rules.
+fn add_needs(
+  edit needs: List<Need>,
+  schema: Schema,
+  records: Map<Text, Record>,
+  owner: Size,
+  record: Record,
+  shape: Shape,
+) {
+  spec start = (old needs).size
+
+  claim needs.size == start + shape.link_rules.size and needs[..start] == old needs
+  claim every at, rule in shape.link_rules {
+    need = needs[start + at]
+    need.owner == owner
+      and is_need_for(schema, records, need, record, rule)
+      and every target in need.targets { target < records.size * schema.shapes.size }
+  }
+
+  for rule in shape.link_rules {
+    targets = targets_of(schema, records, record, rule)
+    needs.push(Need { owner, at_least: rule.needed_of(record), targets })
+  }
 }
 
 // Returns the candidates that could count toward one of a record's link rules.

@@ -15,6 +15,7 @@ import ./withdrawal { Need }
 part records
 part checks
 part schema
+part candidates
 part report
 part parts
 part refusals

@@ -3,54 +3,6 @@
 
 part of shapes
 
-spec fn Report.id_at(self, candidate: Int) -> Text {
-  opaque
-  if record_of(@schema, @records, candidate) is none { return "" }
-  @records.key_at(candidate / @schema.shapes.size)
-}
-
-spec fn Report.name_at(self, candidate: Int) -> Text {
-  opaque
-  if shape_of(@schema, candidate) is none { return "" }
-  @schema.shapes.key_at(candidate % @schema.shapes.size)
-}
-
-proof fn candidate_has_names(report: Report, candidate: Int) {
-  require 0 <= candidate < report.rounds.size
-
-  spec id = report.id_at(candidate)
-  spec name = report.name_at(candidate)
-  claim report.records.position(id) == candidate / report.schema.shapes.size
-  claim report.schema.shapes.position(name) == candidate % report.schema.shapes.size
-  claim number_of(report.schema, report.records, id, name) == candidate
-}
-
-proof fn names_have_candidate(report: Report, id: Str, name: Str) {
-  require report.records.has(id), report.schema.shapes.has(name)
-
-  spec candidate = number_of(report.schema, report.records, id, name)
-  claim 0 <= candidate < report.rounds.size
-  claim report.id_at(candidate) == id and report.name_at(candidate) == name
-}
-
-proof fn numbering_is_one_to_one(report: Report) {
-  claim every candidate in 0..report.rounds.size {
-    number_of(report.schema, report.records, report.id_at(candidate), report.name_at(candidate))
-      == candidate
-  }
-
-  claim every id: Text {
-    every name: Text {
-      if report.records.has(id) and report.schema.shapes.has(name) {
-        candidate = number_of(report.schema, report.records, id, name)
-        0 <= candidate < report.rounds.size
-          and report.id_at(candidate) == id
-          and report.name_at(candidate) == name
-      }
-    }
-  }
-}
-
 spec fn Report.is_marked(self, marks: [Bool], id: Str, name: Str) -> Bool {
   marks.get(number_of(@schema, @records, id, name)) else false
 }
@@ -287,8 +239,7 @@ proof fn blame_carries_over(
   } by {
     // What's blamed is a record and a shape of the report, so it has a candidate.
     blamed_was_refused_earlier(report, refusal, (id, name))
-    names_have_candidate(report, id, name)
-    names_have_candidate(report, refusal.id, refusal.shape)
+    numbering_is_one_to_one(report)
   }
 }
 
@@ -315,9 +266,7 @@ proof fn citing_carries_over(
   } by {
     blame_carries_over(report, problems, is_problem, id, name)
     blame_carries_over(report, cited, is_cited, id, name)
-    if report.records.has(id) and report.schema.shapes.has(name) {
-      names_have_candidate(report, id, name)
-    }
+    numbering_is_one_to_one(report)
   }
 
   prove every candidate in 0..report.rounds.size {

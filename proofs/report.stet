@@ -2,29 +2,6 @@
 
 part of shapes
 
-spec fn record_of(schema: Schema, records: Map<Text, Record>, candidate: Int) -> Record? {
-  if schema.shapes.size == 0 or not 0 <= candidate / schema.shapes.size < records.size {
-    return none
-  }
-
-  records.value_at(candidate / schema.shapes.size)
-}
-
-spec fn shape_of(schema: Schema, candidate: Int) -> Shape? {
-  if schema.shapes.size == 0 or candidate < 0 { return none }
-  schema.shapes.value_at(candidate % schema.shapes.size)
-}
-
-spec fn rules_at(schema: Schema, candidate: Int) -> [LinkRule] {
-  if shape_of(schema, candidate) is some(shape) { shape.link_rules } else { [] }
-}
-
-spec fn is_sound_at(schema: Schema, records: Map<Text, Record>, candidate: Int) -> Bool {
-  record_of(schema, records, candidate) is some(record)
-    and shape_of(schema, candidate) is some(shape)
-    and passes_fields(record, shape)
-}
-
 // The numbers of the candidates that some ids stand for, leaving out those that dangle.
 spec fn numbered(schema: Schema, records: Map<Text, Record>, ids: [Text], shape: Str) -> [Int] {
   ids.filter(id => records.has(id)).map(id => number_of(schema, records, id, shape))
@@ -34,38 +11,51 @@ spec fn is_need_for(
   schema: Schema,
   records: Map<Text, Record>,
   need: Need,
+  record: Record,
   rule: LinkRule,
 ) -> Bool {
-  record_of(schema, records, need.owner) is some(record)
-    and need.at_least == needed(record, rule)
+  need.at_least == needed(record, rule)
     and need.targets == numbered(schema, records, linked(record, rule.label), rule.shape)
 }
 
-spec fn stands_for_a_rule(schema: Schema, records: Map<Text, Record>, need: Need) -> Bool {
-  any rule in rules_at(schema, need.owner) { is_need_for(schema, records, need, rule) }
-}
-
+// Whether the owner has a need for each of these rules, and no others.
 spec fn has_needs_for(
   schema: Schema,
   records: Map<Text, Record>,
   needs: [Need],
   owner: Int,
+  record: Record,
   rules: [LinkRule],
 ) -> Bool {
-  every rule in rules {
+  (every rule in rules {
     any need in needs {
-      need.owner == owner and is_need_for(schema, records, need, rule)
+      need.owner == owner and is_need_for(schema, records, need, record, rule)
     }
-  }
+  })
+    and every need in needs {
+      if need.owner == owner {
+        any rule in rules { is_need_for(schema, records, need, record, rule) }
+      }
+    }
 }
 
-proof fn number_reads_back(schema: Schema, records: Map<Text, Record>, id: Str, name: Str) {
-  require records.has(id), schema.shapes.has(name)
-
-  spec number = number_of(schema, records, id, name)
-  claim 0 <= number < records.size * schema.shapes.size
-  claim identical(record_of(schema, records, number), records.get(id))
-  claim identical(shape_of(schema, number), schema.shapes.get(name))
+// Whether the flaws and the needs say just what the records and shapes do, for as many candidates
+// as is_flawed has.
+spec fn are_translated(
+  schema: Schema,
+  records: Map<Text, Record>,
+  is_flawed: [Bool],
+  needs: [Need],
+) -> Bool {
+  every id, record in records {
+    every name, shape in schema.shapes {
+      owner = number_of(schema, records, id, name)
+      if is_flawed.get(owner) is some(flawed) {
+        flawed == not passes_fields(record, shape)
+          and (flawed or has_needs_for(schema, records, needs, owner, record, shape.link_rules))
+      }
+    }
+  }
 }
 
 proof fn counts_carry_over(
@@ -101,14 +91,7 @@ proof fn grounds_carry_over(
 ) {
   require records.has(id), schema.shapes.has(name)
   require is_flawed.size == records.size * schema.shapes.size, rounds.size == is_flawed.size
-  require every done, flawed in is_flawed { flawed == not is_sound_at(schema, records, done) }
-  require every need in needs { stands_for_a_rule(schema, records, need) }
-  require every done in 0..is_flawed.size {
-    if not is_flawed[done] {
-      has_needs_for(schema, records, needs, done, rules_at(schema, done))
-    }
-  }
-
+  require are_translated(schema, records, is_flawed, needs)
   require every candidate, flawed in is_flawed {
     if flawed { rounds[candidate] is not none }
   }
@@ -120,13 +103,12 @@ proof fn grounds_carry_over(
   require withdrawal.all_have_causes(is_flawed, needs, rounds)
   claim has_grounds(schema, records, rounds, id, name)
 
-  number_reads_back(schema, records, id, name)
   number = number_of(schema, records, id, name)
   record = records[id]
   round = rounds[number] else 0
   prove every need in needs {
     every rule in schema.shapes[name].link_rules {
-      if need.owner == number and is_need_for(schema, records, need, rule) {
+      if need.owner == number and is_need_for(schema, records, need, record, rule) {
         withdrawal.standing(rounds, need) == linked(record, rule.label)
             .count(to => withdrawal.stands(rounds, number_of(schema, records, to, rule.shape)))
           and withdrawal.standing_at(rounds, need, round) == linked(record, rule.label).count(

@@ -79,10 +79,6 @@ proof fn gathered_are_few(report: Report, found: [Refusal]) {
   pigeonhole_in_range(found, refusal => report.number(refusal), 0, report.rounds.size)
 }
 
-spec fn Report.number(self, refusal: Refusal) -> Int {
-  number_of(@schema, @records, refusal.id, refusal.shape)
-}
-
 proof fn sorting_puts_blame_in_order(report: Report, found: [Refusal], trace: [Refusal]) {
   require report.is_gathered(found), is_closed(found)
   require is_permutation(trace, found), has_later_rounds_first(trace)
