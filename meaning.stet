@@ -1,36 +1,40 @@
-// What a verdict means, in terms of the records and shapes that were given. The package's claims
-// are written in these terms, and none of this is compiled.
+// The terms that the package's public claims are written in, from records up to audits. None of
+// this is compiled. It rests on nothing in proofs/, which has only the terms that a proof needs
+// along the way. A term that only the laws use is beside its law, in laws.stet.
 
 part of shapes
 
-// Whether the report says that a record has a shape. It's false for an unknown id or name.
-pub spec fn Report.has_shape(self, id: Str, shape: Str) -> Bool {
-  withdrawal.stands(@rounds, number_of(@schema, @records, id, shape))
+// ---- Records ----
+
+pub spec fn has_field(record: Record, name: Str, value: Value) -> Bool {
+  identical(record.fields.get(name), some(value))
 }
 
-// Whether a record was still assumed to have a shape when a round began.
-pub spec fn Report.had_shape(self, id: Str, shape: Str, round: Int) -> Bool {
-  withdrawal.stood(@rounds, number_of(@schema, @records, id, shape), round)
+// The ids that a record links to under a label.
+pub spec fn linked(record: Record, label: Str) -> [Text] {
+  if record.links.get(label) is some(ids) { ids.keys() } else { [] }
 }
 
-pub spec fn passes_fields(record: Record, shape: Shape) -> Bool {
-  every rule in shape.field_rules { passes_field(record, rule) }
-}
-
-pub spec fn passes_field(record: Record, rule: FieldRule) -> Bool {
-  if record.fields.get(rule.name) is some(value) {
-    passes_check(value, rule.check)
-  } else {
-    rule.is_optional
+pub spec fn has_repeated_id(records: [Record]) -> Bool {
+  any later in 0..records.size {
+    any earlier in 0..later { records[earlier].id == records[later].id }
   }
 }
 
-// Whether a shape applies to a record.
-pub spec fn is_selected(record: Record, shape: Shape) -> Bool {
-  any selector in shape.selectors {
-    record.fields.get(selector.name) is some(value) and passes_check(value, selector.check)
+pub spec fn is_repeated(records: [Record], id: Str) -> Bool {
+  any at, record in records {
+    record.id == id and any earlier in 0..at { records[earlier].id == id }
   }
 }
+
+// Whether the map has just these records, in this order, each under its id.
+pub spec fn is_index_of(by_id: Map<Text, Record>, records: [Record]) -> Bool {
+  by_id.size == records.size and every at, record in records {
+    by_id.key_at(at) == record.id and identical(by_id.value_at(at), record)
+  }
+}
+
+// ---- Checks and rules ----
 
 // A custom check may panic or never end, and then the value hasn't passed. Without `returns _`,
 // this would have no value there, and an importer would have to prove that its checks return.
@@ -42,8 +46,7 @@ pub spec fn passes_check(value: Value, check: Check) -> Bool {
   check.accepts(value) returns _ and check.accepts(value)
 }
 
-// For each kind of value, the checks that accept it. Check.accepts goes check by check instead.
-
+// For each kind of value, these say which checks accept it. Check.accepts goes check by check.
 spec fn Check.admits_text(self, text: Str) -> Bool {
   match self {
     :anything | :text => true
@@ -86,8 +89,23 @@ spec fn Check.admits_bool(self, flag: Bool) -> Bool {
   }
 }
 
-pub spec fn linked(record: Record, label: Str) -> [Text] {
-  if record.links.get(label) is some(ids) { ids.keys() } else { [] }
+pub spec fn passes_field(record: Record, rule: FieldRule) -> Bool {
+  if record.fields.get(rule.name) is some(value) {
+    passes_check(value, rule.check)
+  } else {
+    rule.is_optional
+  }
+}
+
+pub spec fn passes_fields(record: Record, shape: Shape) -> Bool {
+  every rule in shape.field_rules { passes_field(record, rule) }
+}
+
+// Whether a shape applies to a record.
+pub spec fn is_selected(record: Record, shape: Shape) -> Bool {
+  any selector in shape.selectors {
+    record.fields.get(selector.name) is some(value) and passes_check(value, selector.check)
+  }
 }
 
 // How many of a record's links have to be to records of the rule's shape.
@@ -95,226 +113,7 @@ pub spec fn needed(record: Record, rule: LinkRule) -> Int {
   if rule.is_for_every_link { linked(record, rule.label).size } else { rule.at_least }
 }
 
-// Whether a refusal has its true round and at least one cause, and each cause is a rule of the
-// shape that the record really breaks.
-pub spec fn Report.bears_out(self, refusal: Refusal) -> Bool {
-  record = @records.get(refusal.id) else return false
-  shape = @schema.shapes.get(refusal.shape) else return false
-  @had_shape(refusal.id, refusal.shape, refusal.round)
-    and not @had_shape(refusal.id, refusal.shape, refusal.round + 1)
-    and refusal.causes.size > 0
-    and every cause in refusal.causes { @is_real_cause(record, shape, cause, refusal.round) }
-}
-
-// Whether a refusal has one cause for each rule that was broken in its round. The field rules come
-// first, and both kinds are in the shape's order.
-pub spec fn Report.is_complete(self, refusal: Refusal) -> Bool {
-  record = @records.get(refusal.id) else return false
-  shape = @schema.shapes.get(refusal.shape) else return false
-  fields = shape.field_rules.filter(rule => not passes_field(record, rule))
-  links = shape.link_rules.filter(rule => @was_short(record, rule, refusal.round))
-  refusal.causes.size == fields.size + links.size
-    and are_about_fields(refusal.causes[..fields.size], fields)
-    and are_about_links(refusal.causes[fields.size..], links)
-}
-
-pub spec fn Report.was_short(self, record: Record, rule: LinkRule, round: Int) -> Bool {
-  linked(record, rule.label).count(to => @had_shape(to, rule.shape, round)) < needed(record, rule)
-}
-
-pub spec fn are_about_fields(causes: [Cause], rules: [FieldRule]) -> Bool {
-  causes.size == rules.size and every at, cause in causes {
-    match cause {
-      :missing_field(broken) | :bad_field(broken, _) => identical(broken.rule(), rules[at])
-      :shortage(_) => false
-    }
-  }
-}
-
-pub spec fn are_about_links(causes: [Cause], rules: [LinkRule]) -> Bool {
-  causes.size == rules.size
-    and every at, cause in causes { cause is :shortage(shortage) and shortage.rule == rules[at] }
-}
-
-pub spec fn Report.is_real_cause(
-  self,
-  record: Record,
-  shape: Shape,
-  cause: Cause,
-  round: Int,
-) -> Bool {
-  if cause is :shortage(shortage) {
-    shape.link_rules.has(shortage.rule) and @is_real_shortage(record, shortage, round)
-  } else {
-    is_real_field_cause(record, shape, cause)
-  }
-}
-
-pub spec fn is_real_field_cause(record: Record, shape: Shape, cause: Cause) -> Bool {
-  match cause {
-    :missing_field(broken) => has_field_rule(shape, broken.rule())
-      and not broken.rule().is_optional
-      and not record.fields.has(broken.rule().name)
-    :bad_field(broken, value) => has_field_rule(shape, broken.rule())
-      and identical(record.fields.get(broken.rule().name), some(value))
-      and not passes_field(record, broken.rule())
-    :shortage(_) => false
-  }
-}
-
-pub spec fn has_field_rule(shape: Shape, rule: FieldRule) -> Bool {
-  any own in shape.field_rules { identical(own, rule) }
-}
-
-// Whether a shortage sorts the record's links as they stood when the round began, with too few
-// left.
-pub spec fn Report.is_real_shortage(self, record: Record, shortage: Shortage, round: Int) -> Bool {
-  ids = linked(record, shortage.rule.label)
-  shape = shortage.rule.shape
-  shortage.remaining.size < needed(record, shortage.rule)
-    and shortage.remaining == ids.filter(id => @had_shape(id, shape, round))
-    and shortage.refused == ids.filter(id => @records.has(id) and not @had_shape(id, shape, round))
-    and shortage.dangling == ids.filter(id => not @records.has(id))
-}
-
-// The record and the shape that a refusal is about.
-pub spec fn Refusal.subject(self) -> (Text, Text) { (@id, @shape) }
-
-// Whether one of a refusal's shortages lists that record as refused that shape.
-pub spec fn Refusal.blames(self, subject: (Text, Text)) -> Bool {
-  any cause in @causes {
-    cause is :shortage(shortage)
-      and shortage.rule.shape == subject.1
-      and shortage.refused.has(subject.0)
-  }
-}
-
-// Whether a refusal gives a cause that can be seen in the records alone, with no verdict on any of
-// them: a field that fails its rule, or fewer links to records that exist than a rule needs.
-pub spec fn Report.has_concrete_cause(self, refusal: Refusal) -> Bool {
-  record = @records.get(refusal.id) else return false
-  any cause in refusal.causes {
-    match cause {
-      :missing_field(broken) | :bad_field(broken, _) => not passes_field(record, broken.rule())
-      :shortage(shortage) => linked(record, shortage.rule.label).count(to => @records.has(to))
-        < needed(record, shortage.rule)
-    }
-  }
-}
-
-pub spec fn has_blamed_further_down(trace: [Refusal]) -> Bool {
-  every at, refusal in trace {
-    every subject: (Text, Text) {
-      if refusal.blames(subject) {
-        any below in at + 1..trace.size { trace[below].subject() == subject }
-      }
-    }
-  }
-}
-
-// Whether each refusal but the first is blamed by one above it.
-pub spec fn has_only_blamed(trace: [Refusal]) -> Bool {
-  every at in 1..trace.size {
-    any above in 0..at { trace[above].blames(trace[at].subject()) }
-  }
-}
-
-pub spec fn has_later_rounds_first(trace: [Refusal]) -> Bool {
-  every at in 0..trace.size {
-    every above in 0..at { trace[above].round >= trace[at].round }
-  }
-}
-
-// Whether a record is refused a shape that applies to it.
-pub spec fn Report.is_failure(self, id: Str, name: Str) -> Bool {
-  record = @records.get(id) else return false
-  shape = @schema.shapes.get(name) else return false
-  is_selected(record, shape) and not @has_shape(id, name)
-}
-
-// Whether a record is refused a shape that it would have met in that round, had its links to
-// failures and to inherited refusals counted too.
-pub spec fn Report.is_inherited(self, id: Str, name: Str) -> Bool {
-  @is_inherited_before(id, name, round_after(self, id, name))
-}
-
-spec fn Report.is_inherited_before(self, id: Str, name: Str, later_round: Int) -> Bool {
-  decreases later_round
-
-  record = @records.get(id) else return false
-  shape = @schema.shapes.get(name) else return false
-  round = round_after(self, id, name) - 1
-  if not 0 <= round < later_round { return false }
-  passes_fields(record, shape) and every rule in shape.link_rules {
-    needed(record, rule) <= linked(record, rule.label).count(to => {
-      @had_shape(to, rule.shape, round)
-        or @is_failure(to, rule.shape)
-        or @is_inherited_before(to, rule.shape, round)
-    })
-  }
-}
-
-pub spec fn Report.is_problem(self, id: Str, name: Str) -> Bool {
-  @is_failure(id, name) and not @is_inherited(id, name)
-}
-
-pub spec fn Report.is_knock_on(self, id: Str, name: Str) -> Bool {
-  @is_failure(id, name) and @is_inherited(id, name)
-}
-
-pub spec fn Report.is_stray(self, id: Str) -> Bool {
-  @records.get(id) is some(record)
-    and every _, shape in @schema.shapes { not is_selected(record, shape) }
-}
-
-pub spec fn lists(refusals: [Refusal], id: Str, name: Str) -> Bool {
-  any refusal in refusals { refusal.id == id and refusal.shape == name }
-}
-
-pub spec fn any_blames(refusals: [Refusal], id: Text, name: Text) -> Bool {
-  any refusal in refusals { refusal.blames((id, name)) }
-}
-
-// Whether these are the report's own refusals, each once, in the records' order and then the
-// schema's.
-pub spec fn Report.gives_in_order(self, refusals: [Refusal]) -> Bool {
-  (every refusal in refusals { @is_faithful(refusal) }) and every at in 0..refusals.size {
-    every above in 0..at { @number(refusals[above]) < @number(refusals[at]) }
-  }
-}
-
-spec fn is_settled(schema: Schema, records: Map<Text, Record>, rounds: [Size?]) -> Bool {
-  rounds.size == records.size * schema.shapes.size and every id, _ in records {
-    every name, _ in schema.shapes { has_grounds(schema, records, rounds, id, name) }
-  }
-}
-
-// A candidate that stands meets every rule, counting only links to others that stand. One that was
-// withdrawn broke a rule even with the help of all that were still assumed when its round began.
-spec fn has_grounds(
-  schema: Schema,
-  records: Map<Text, Record>,
-  rounds: [Size?],
-  id: Str,
-  name: Str,
-) -> Bool {
-  record = records.get(id) else return false
-  shape = schema.shapes.get(name) else return false
-  verdict = rounds.get(number_of(schema, records, id, name)) else return false
-  if verdict is some(round) {
-    not passes_fields(record, shape) or any rule in shape.link_rules {
-      linked(record, rule.label)
-          .count(to => withdrawal.stood(rounds, number_of(schema, records, to, rule.shape), round))
-        < needed(record, rule)
-    }
-  } else {
-    passes_fields(record, shape) and every rule in shape.link_rules {
-      linked(record, rule.label)
-          .count(to => withdrawal.stands(rounds, number_of(schema, records, to, rule.shape)))
-        >= needed(record, rule)
-    }
-  }
-}
+// ---- Schemas ----
 
 // Whether each shape has a name of its own, links only to these shapes, and has no empty range.
 pub spec fn is_well_formed(shapes: [Shape]) -> Bool {
@@ -357,32 +156,7 @@ spec fn has_ordered_bounds(check: Check) -> Bool {
   }
 }
 
-pub spec fn has_repeated_id(records: [Record]) -> Bool {
-  any later in 0..records.size {
-    any earlier in 0..later { records[earlier].id == records[later].id }
-  }
-}
-
-pub spec fn is_repeated(records: [Record], id: Str) -> Bool {
-  any at, record in records {
-    record.id == id and any earlier in 0..at { records[earlier].id == id }
-  }
-}
-
-// Whether an error names the id or the shape that was asked about, and the report lacks that one.
-pub spec fn Report.is_unknown(self, error: LookupError, id: Str, shape: Str) -> Bool {
-  match error {
-    :unknown_record(missing) => missing == id and not @records.has(id)
-    :unknown_shape(missing) => missing == shape and not @schema.shapes.has(shape)
-  }
-}
-
-// Whether the map has just these records, in this order, each under its id.
-pub spec fn is_index_of(by_id: Map<Text, Record>, records: [Record]) -> Bool {
-  by_id.size == records.size and every at, record in records {
-    by_id.key_at(at) == record.id and identical(by_id.value_at(at), record)
-  }
-}
+// ---- Parts ----
 
 // Whether the map has just the whole records that these parts make, each under its id.
 pub spec fn is_join_of(by_id: Map<Text, Record>, parts: [Record]) -> Bool {
@@ -411,10 +185,6 @@ pub spec fn has_links_of(by_id: Map<Text, Record>, parts: [Record]) -> Bool {
       linked(record, label) == with_new([], given_links(parts, id, label))
     }
   }
-}
-
-pub spec fn has_field(record: Record, name: Str, value: Value) -> Bool {
-  identical(record.fields.get(name), some(value))
 }
 
 pub spec fn gives_field(parts: [Record], id: Str, name: Str, value: Value) -> Bool {
@@ -498,5 +268,266 @@ proof fn numbering_is_one_to_one(report: Report) {
           and report.name_at(candidate) == name
       }
     }
+  }
+}
+
+// ---- Verdicts ----
+
+// Whether the report says that a record has a shape. It's false for an unknown id or name.
+pub spec fn Report.has_shape(self, id: Str, shape: Str) -> Bool {
+  withdrawal.stands(@rounds, number_of(@schema, @records, id, shape))
+}
+
+// Whether a record was still assumed to have a shape when a round began.
+pub spec fn Report.had_shape(self, id: Str, shape: Str, round: Int) -> Bool {
+  withdrawal.stood(@rounds, number_of(@schema, @records, id, shape), round)
+}
+
+// The round after the one that withdrew a candidate. It's 0 for one that never was withdrawn.
+spec fn round_after(report: Report, id: Str, name: Str) -> Int {
+  verdict = report.rounds.get(number_of(report.schema, report.records, id, name)) else return 0
+  if verdict is some(round) { round + 1 } else { 0 }
+}
+
+// Whether too few of a record's links still counted toward a rule when a round began.
+pub spec fn Report.was_short(self, record: Record, rule: LinkRule, round: Int) -> Bool {
+  linked(record, rule.label).count(to => @had_shape(to, rule.shape, round)) < needed(record, rule)
+}
+
+// Whether each candidate has a verdict, with grounds for it. Every report claims this.
+spec fn is_settled(schema: Schema, records: Map<Text, Record>, rounds: [Size?]) -> Bool {
+  rounds.size == records.size * schema.shapes.size and every id, _ in records {
+    every name, _ in schema.shapes { has_grounds(schema, records, rounds, id, name) }
+  }
+}
+
+// A candidate that stands meets every rule, counting only links to others that stand. One that was
+// withdrawn broke a rule even with the help of all that were still assumed when its round began.
+spec fn has_grounds(
+  schema: Schema,
+  records: Map<Text, Record>,
+  rounds: [Size?],
+  id: Str,
+  name: Str,
+) -> Bool {
+  record = records.get(id) else return false
+  shape = schema.shapes.get(name) else return false
+  verdict = rounds.get(number_of(schema, records, id, name)) else return false
+  if verdict is some(round) {
+    not passes_fields(record, shape) or any rule in shape.link_rules {
+      linked(record, rule.label)
+          .count(to => withdrawal.stood(rounds, number_of(schema, records, to, rule.shape), round))
+        < needed(record, rule)
+    }
+  } else {
+    passes_fields(record, shape) and every rule in shape.link_rules {
+      linked(record, rule.label)
+          .count(to => withdrawal.stands(rounds, number_of(schema, records, to, rule.shape)))
+        >= needed(record, rule)
+    }
+  }
+}
+
+// Whether an error names the id or the shape that was asked about, and the report lacks that one.
+pub spec fn Report.is_unknown(self, error: LookupError, id: Str, shape: Str) -> Bool {
+  match error {
+    :unknown_record(missing) => missing == id and not @records.has(id)
+    :unknown_shape(missing) => missing == shape and not @schema.shapes.has(shape)
+  }
+}
+
+// ---- Refusals ----
+
+// Whether a refusal says all that was wrong in its round, and nothing else.
+pub spec fn Report.is_faithful(self, refusal: Refusal) -> Bool {
+  opaque
+  @bears_out(refusal) and @is_complete(refusal)
+}
+
+// Whether a refusal has its true round and at least one cause, and each cause is a rule of the
+// shape that the record really breaks.
+pub spec fn Report.bears_out(self, refusal: Refusal) -> Bool {
+  record = @records.get(refusal.id) else return false
+  shape = @schema.shapes.get(refusal.shape) else return false
+  @had_shape(refusal.id, refusal.shape, refusal.round)
+    and not @had_shape(refusal.id, refusal.shape, refusal.round + 1)
+    and refusal.causes.size > 0
+    and every cause in refusal.causes { @is_real_cause(record, shape, cause, refusal.round) }
+}
+
+pub spec fn Report.is_real_cause(
+  self,
+  record: Record,
+  shape: Shape,
+  cause: Cause,
+  round: Int,
+) -> Bool {
+  if cause is :shortage(shortage) {
+    shape.link_rules.has(shortage.rule) and @is_real_shortage(record, shortage, round)
+  } else {
+    is_real_field_cause(record, shape, cause)
+  }
+}
+
+pub spec fn is_real_field_cause(record: Record, shape: Shape, cause: Cause) -> Bool {
+  match cause {
+    :missing_field(broken) => has_field_rule(shape, broken.rule())
+      and not broken.rule().is_optional
+      and not record.fields.has(broken.rule().name)
+    :bad_field(broken, value) => has_field_rule(shape, broken.rule())
+      and identical(record.fields.get(broken.rule().name), some(value))
+      and not passes_field(record, broken.rule())
+    :shortage(_) => false
+  }
+}
+
+pub spec fn has_field_rule(shape: Shape, rule: FieldRule) -> Bool {
+  any own in shape.field_rules { identical(own, rule) }
+}
+
+// Whether a shortage sorts the record's links as they stood when the round began, with too few
+// left.
+pub spec fn Report.is_real_shortage(self, record: Record, shortage: Shortage, round: Int) -> Bool {
+  ids = linked(record, shortage.rule.label)
+  shape = shortage.rule.shape
+  shortage.remaining.size < needed(record, shortage.rule)
+    and shortage.remaining == ids.filter(id => @had_shape(id, shape, round))
+    and shortage.refused == ids.filter(id => @records.has(id) and not @had_shape(id, shape, round))
+    and shortage.dangling == ids.filter(id => not @records.has(id))
+}
+
+// Whether a refusal has one cause for each rule that was broken in its round. The field rules come
+// first, and both kinds are in the shape's order.
+pub spec fn Report.is_complete(self, refusal: Refusal) -> Bool {
+  record = @records.get(refusal.id) else return false
+  shape = @schema.shapes.get(refusal.shape) else return false
+  fields = shape.field_rules.filter(rule => not passes_field(record, rule))
+  links = shape.link_rules.filter(rule => @was_short(record, rule, refusal.round))
+  refusal.causes.size == fields.size + links.size
+    and are_about_fields(refusal.causes[..fields.size], fields)
+    and are_about_links(refusal.causes[fields.size..], links)
+}
+
+pub spec fn are_about_fields(causes: [Cause], rules: [FieldRule]) -> Bool {
+  causes.size == rules.size and every at, cause in causes {
+    match cause {
+      :missing_field(broken) | :bad_field(broken, _) => identical(broken.rule(), rules[at])
+      :shortage(_) => false
+    }
+  }
+}
+
+pub spec fn are_about_links(causes: [Cause], rules: [LinkRule]) -> Bool {
+  causes.size == rules.size
+    and every at, cause in causes { cause is :shortage(shortage) and shortage.rule == rules[at] }
+}
+
+// ---- Traces ----
+
+// The record and the shape that a refusal is about.
+pub spec fn Refusal.subject(self) -> (Text, Text) { (@id, @shape) }
+
+// Whether one of a refusal's shortages lists that record as refused that shape.
+pub spec fn Refusal.blames(self, subject: (Text, Text)) -> Bool {
+  any cause in @causes {
+    cause is :shortage(shortage)
+      and shortage.rule.shape == subject.1
+      and shortage.refused.has(subject.0)
+  }
+}
+
+// Whether a refusal gives a cause that can be seen in the records alone, with no verdict on any of
+// them: a field that fails its rule, or fewer links to records that exist than a rule needs.
+pub spec fn Report.has_concrete_cause(self, refusal: Refusal) -> Bool {
+  record = @records.get(refusal.id) else return false
+  any cause in refusal.causes {
+    match cause {
+      :missing_field(broken) | :bad_field(broken, _) => not passes_field(record, broken.rule())
+      :shortage(shortage) => linked(record, shortage.rule.label).count(to => @records.has(to))
+        < needed(record, shortage.rule)
+    }
+  }
+}
+
+pub spec fn has_blamed_further_down(trace: [Refusal]) -> Bool {
+  every at, refusal in trace {
+    every subject: (Text, Text) {
+      if refusal.blames(subject) {
+        any below in at + 1..trace.size { trace[below].subject() == subject }
+      }
+    }
+  }
+}
+
+// Whether each refusal but the first is blamed by one above it.
+pub spec fn has_only_blamed(trace: [Refusal]) -> Bool {
+  every at in 1..trace.size {
+    any above in 0..at { trace[above].blames(trace[at].subject()) }
+  }
+}
+
+pub spec fn has_later_rounds_first(trace: [Refusal]) -> Bool {
+  every at in 0..trace.size {
+    every above in 0..at { trace[above].round >= trace[at].round }
+  }
+}
+
+// ---- Audits ----
+
+// Whether a record is refused a shape that applies to it.
+pub spec fn Report.is_failure(self, id: Str, name: Str) -> Bool {
+  record = @records.get(id) else return false
+  shape = @schema.shapes.get(name) else return false
+  is_selected(record, shape) and not @has_shape(id, name)
+}
+
+// Whether a record is refused a shape that it would have met in that round, had its links to
+// failures and to inherited refusals counted too.
+pub spec fn Report.is_inherited(self, id: Str, name: Str) -> Bool {
+  @is_inherited_before(id, name, round_after(self, id, name))
+}
+
+spec fn Report.is_inherited_before(self, id: Str, name: Str, later_round: Int) -> Bool {
+  decreases later_round
+
+  record = @records.get(id) else return false
+  shape = @schema.shapes.get(name) else return false
+  round = round_after(self, id, name) - 1
+  if not 0 <= round < later_round { return false }
+  passes_fields(record, shape) and every rule in shape.link_rules {
+    needed(record, rule) <= linked(record, rule.label).count(to => {
+      @had_shape(to, rule.shape, round)
+        or @is_failure(to, rule.shape)
+        or @is_inherited_before(to, rule.shape, round)
+    })
+  }
+}
+
+pub spec fn Report.is_problem(self, id: Str, name: Str) -> Bool {
+  @is_failure(id, name) and not @is_inherited(id, name)
+}
+
+pub spec fn Report.is_knock_on(self, id: Str, name: Str) -> Bool {
+  @is_failure(id, name) and @is_inherited(id, name)
+}
+
+pub spec fn Report.is_stray(self, id: Str) -> Bool {
+  @records.get(id) is some(record)
+    and every _, shape in @schema.shapes { not is_selected(record, shape) }
+}
+
+pub spec fn lists(refusals: [Refusal], id: Str, name: Str) -> Bool {
+  any refusal in refusals { refusal.id == id and refusal.shape == name }
+}
+
+pub spec fn any_blames(refusals: [Refusal], id: Text, name: Text) -> Bool {
+  any refusal in refusals { refusal.blames((id, name)) }
+}
+
+// Whether these are the report's own refusals, each once, in the records' order and then the
+// schema's.
+pub spec fn Report.gives_in_order(self, refusals: [Refusal]) -> Bool {
+  (every refusal in refusals { @is_faithful(refusal) }) and every at in 0..refusals.size {
+    every above in 0..at { @number(refusals[above]) < @number(refusals[at]) }
   }
 }

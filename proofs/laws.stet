@@ -2,13 +2,6 @@
 
 part of shapes
 
-// The round after the one that withdrew a candidate. If it was still assumed then, it never was
-// withdrawn.
-spec fn round_after(report: Report, id: Str, name: Str) -> Int {
-  verdict = report.rounds.get(number_of(report.schema, report.records, id, name)) else return 0
-  if verdict is some(round) { round + 1 } else { 0 }
-}
-
 proof fn count_grows(ids: [Text], fewer: fn(Text) -> Bool, more: fn(Text) -> Bool) {
   require every id in ids {
     if fewer(id) { more(id) }

@@ -2,11 +2,6 @@
 
 part of shapes
 
-spec fn Report.is_faithful(self, refusal: Refusal) -> Bool {
-  opaque
-  @bears_out(refusal) and @is_complete(refusal)
-}
-
 // Whether these are true refusals, each once, and each but the first is blamed by one of them and
 // is from an earlier round than the first.
 spec fn Report.is_gathered(self, found: [Refusal]) -> Bool {
