@@ -161,39 +161,46 @@ fn Report.inherits(self, candidate: Size, is_failure: [Bool], is_inherited: [Boo
   proved require @marks_inherited_before(is_inherited, @rounds[candidate] else 0)
   claim result == @is_inherited_at(candidate)
 
-  proof numbering_is_one_to_one(self)
   (record_at, shape_at) = positions_of(@schema, candidate)
   record = @records.value_at(record_at)
   shape = @schema.shapes.value_at(shape_at)
   round = @round_at(candidate)
-  shape.field_rules.all(rule => rule.accepts(record)) and shape.link_rules.all(rule => {
-    @count_excused(record, rule, round, is_failure, is_inherited) >= rule.needed_of(record)
-  })
+
+  // These are the record, the shape and the round that the claim speaks of.
+  proof {
+    id = @id_at(candidate)
+    name = @name_at(candidate)
+    numbering_is_one_to_one(self)
+    prove identical(@records.get(id), some(record))
+    prove identical(@schema.shapes.get(name), some(shape))
+    inheritance_goes_by_rules(self, id, name, round)
+  }
+
+  shape.field_rules.all(rule => rule.accepts(record))
+    and shape.link_rules.all(
+      rule => @has_enough_excused(record, rule, round, is_failure, is_inherited)
+    )
 }
 
-// Counts a rule's links that remained when the round began, or are to failures or inherited
-// refusals.
-fn Report.count_excused(
+fn Report.has_enough_excused(
   self,
   record: Record,
   rule: LinkRule,
   round: Size,
   is_failure: [Bool],
   is_inherited: [Bool],
-) -> Size {
+) -> Bool {
   proved require @marks_failures(is_failure) and @marks_inherited_before(is_inherited, round)
   proved require @schema.shapes.has(rule.shape)
-  claim result == linked(record, rule.label).count(to => {
-    @had_shape(to, rule.shape, round)
-      or @is_failure(to, rule.shape)
-      or @is_inherited_before(to, rule.shape, round)
-  })
+  claim result == @is_met_if_excused(record, rule, round)
 
-  record.linked_ids(rule.label)
-    .count(to => @is_excused(to, rule.shape, round, is_failure, is_inherited))
+  excused = record.linked_ids(rule.label)
+    .count(to => @excuses(to, rule.shape, round, is_failure, is_inherited))
+  excused >= rule.needed_of(record)
 }
 
-fn Report.is_excused(
+// Whether the marks so far excuse a link to that id.
+fn Report.excuses(
   self,
   id: Str,
   shape: Str,
@@ -203,10 +210,7 @@ fn Report.is_excused(
 ) -> Bool {
   proved require @marks_failures(is_failure) and @marks_inherited_before(is_inherited, round)
   proved require @schema.shapes.has(shape)
-  claim result
-    == (@had_shape(id, shape, round)
-      or @is_failure(id, shape)
-      or @is_inherited_before(id, shape, round))
+  claim result == @is_excused(id, shape, round)
 
   if not @records.has(id) { return false }
   proof numbering_is_one_to_one(self)

@@ -154,7 +154,7 @@ pub spec fn is_valid(report: Report) -> Bool {
 // A refusal is inherited just if each of its causes is a shortage that would be met by counting,
 // beside the links that remained, each refused link whose own refusal is a failure or is inherited.
 pub proof fn inheritance_goes_by_causes(report: Report, refusal: Refusal) {
-  require report.bears_out(refusal), report.is_complete(refusal)
+  require report.is_faithful(refusal)
   claim report.is_inherited(refusal.id, refusal.shape) == every cause in refusal.causes {
     cause is :shortage(shortage) and would_be_met(report, report.records[refusal.id], shortage)
   }

@@ -481,26 +481,32 @@ pub spec fn Report.is_failure(self, id: Str, name: Str) -> Bool {
   is_selected(record, shape) and not @has_shape(id, name)
 }
 
-// Whether a record is refused a shape that it would have met in that round, had its links to
-// failures and to inherited refusals counted too.
+// Whether a record is refused a shape that it would have met in that round, had all its excused
+// links counted.
 pub spec fn Report.is_inherited(self, id: Str, name: Str) -> Bool {
   @is_inherited_before(id, name, round_after(self, id, name))
 }
 
+// The same, for a refusal from before some round. Going back round by round ends the recursion.
 spec fn Report.is_inherited_before(self, id: Str, name: Str, later_round: Int) -> Bool {
-  decreases later_round
+  decreases (later_round, 0)
 
   record = @records.get(id) else return false
   shape = @schema.shapes.get(name) else return false
   round = round_after(self, id, name) - 1
   if not 0 <= round < later_round { return false }
   passes_fields(record, shape) and every rule in shape.link_rules {
-    needed(record, rule) <= linked(record, rule.label).count(to => {
-      @had_shape(to, rule.shape, round)
-        or @is_failure(to, rule.shape)
-        or @is_inherited_before(to, rule.shape, round)
-    })
+    needed(record, rule)
+      <= linked(record, rule.label).count(to => @is_excused(to, rule.shape, round))
   }
+}
+
+// A link is *excused* if it still counted when a round began, or was lost to a failure or to an
+// inherited refusal.
+spec fn Report.is_excused(self, id: Str, name: Str, round: Int) -> Bool {
+  decreases (round, 1)
+
+  @had_shape(id, name, round) or @is_failure(id, name) or @is_inherited_before(id, name, round)
 }
 
 pub spec fn Report.is_problem(self, id: Str, name: Str) -> Bool {

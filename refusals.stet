@@ -40,7 +40,7 @@ pub fn Report.refusal(self, id: Str, shape: Str) -> Refusal? fails LookupError {
   claim if fails error { @is_unknown(error, id, shape) }
   claim if succeeds { (result is none) == @has_shape(id, shape) }
   claim if succeeds and result is some(found) {
-    found.id == id and found.shape == shape and @bears_out(found) and @is_complete(found)
+    found.id == id and found.shape == shape and @is_faithful(found)
   }
 
   @check_names(id, shape)
@@ -55,7 +55,7 @@ pub fn Report.refusals_of(self, id: Str) -> List<Refusal> fails LookupError {
   claim if fails error { error == :unknown_record(id) }
   claim if succeeds {
     result.size == lacked.size and every at, found in result {
-      found.id == id and found.shape == lacked[at] and @bears_out(found) and @is_complete(found)
+      found.id == id and found.shape == lacked[at] and @is_faithful(found)
     }
   }
 
@@ -67,7 +67,7 @@ fn Report.find_refusal(self, id: Str, shape: Str) -> Refusal? {
   proved require @records.has(id) and @schema.shapes.has(shape)
   claim (result is none) == @has_shape(id, shape)
   claim if result is some(found) {
-    found.id == id and found.shape == shape and @bears_out(found) and @is_complete(found)
+    found.id == id and found.shape == shape and @is_faithful(found)
   }
 
   round = try @round_of(id, shape)
@@ -153,9 +153,7 @@ fn field_cause(record: Record, shared: SharedRule) -> Cause? {
 // round or a later one could make two refusals blame each other.
 fn Report.link_cause(self, record: Record, rule: LinkRule, round: Size) -> Cause? {
   proved require @schema.shapes.has(rule.shape)
-  claim (result is none)
-    == (linked(record, rule.label).count(to => @had_shape(to, rule.shape, round))
-      >= needed(record, rule))
+  claim (result is none) != @was_short(record, rule, round)
   claim if result is some(cause) {
     cause is :shortage(shortage)
       and shortage.rule == rule

@@ -12,7 +12,7 @@ pub fn Report.trace(self, id: Str, shape: Str) -> List<Refusal> fails LookupErro
   claim if succeeds { result.is_empty() == @has_shape(id, shape) }
   claim if succeeds and result.first() is some(top) { top.id == id and top.shape == shape }
   claim if succeeds {
-    every refusal in result { @bears_out(refusal) and @is_complete(refusal) }
+    every refusal in result { @is_faithful(refusal) }
   }
 
   claim if succeeds { result.all_distinct(refusal => refusal.subject()) }

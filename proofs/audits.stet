@@ -45,6 +45,25 @@ spec fn Report.marks_inherited_before(self, marks: [Bool], round: Int) -> Bool {
   }
 }
 
+spec fn Report.stems_from_a_failure(self, id: Str, name: Str) -> Bool {
+  @is_failure(id, name) or @is_inherited(id, name)
+}
+
+spec fn Report.is_met_if_excused(self, record: Record, rule: LinkRule, round: Int) -> Bool {
+  needed(record, rule) <= linked(record, rule.label).count(to => @is_excused(to, rule.shape, round))
+}
+
+proof fn inheritance_goes_by_rules(report: Report, id: Str, name: Str, round: Int) {
+  require report.records.has(id), report.schema.shapes.has(name)
+  require round >= 0, round_after(report, id, name) == round + 1
+
+  spec record = report.records[id]
+  spec shape = report.schema.shapes[name]
+  claim report.is_inherited(id, name)
+    == (passes_fields(record, shape)
+      and every rule in shape.link_rules { report.is_met_if_excused(record, rule, round) })
+}
+
 // An inherited refusal broke a rule, which a refused link would have met.
 proof fn inherited_has_a_source(report: Report, id: Str, name: Str) {
   require report.is_inherited(id, name)
@@ -56,7 +75,7 @@ proof fn inherited_has_a_source(report: Report, id: Str, name: Str) {
       and any to in linked(report.records[id], rule.label) {
         not report.had_shape(to, rule.shape, round)
           and report.records.has(to)
-          and (report.is_failure(to, rule.shape) or report.is_inherited(to, rule.shape))
+          and report.stems_from_a_failure(to, rule.shape)
       }
   }
 
@@ -76,24 +95,21 @@ proof fn inherited_has_a_source(report: Report, id: Str, name: Str) {
 }
 
 proof fn excused_has_a_source(report: Report, ids: [Text], shape: Str, round: Int) {
-  require report.count_excused_ids(ids, shape, round)
+  require ids.count(to => report.is_excused(to, shape, round))
     > ids.count(to => report.had_shape(to, shape, round))
   claim any to in ids {
     not report.had_shape(to, shape, round)
       and report.records.has(to)
-      and (report.is_failure(to, shape) or report.is_inherited(to, shape))
+      and report.stems_from_a_failure(to, shape)
   }
 
   // Otherwise the first count would be no more than the second.
   if every to in ids {
-    report.had_shape(to, shape, round)
-      or not (report.is_failure(to, shape) or report.is_inherited_before(to, shape, round))
+    report.had_shape(to, shape, round) or not report.is_excused(to, shape, round)
   } {
     count_grows(
       ids,
-      to => report.had_shape(to, shape, round)
-        or report.is_failure(to, shape)
-        or report.is_inherited_before(to, shape, round),
+      to => report.is_excused(to, shape, round),
       to => report.had_shape(to, shape, round),
     )
   }
@@ -118,6 +134,15 @@ spec fn Report.rests_on(self, id: Str, name: Str, to: Str, target: Str) -> Bool 
   }
 }
 
+proof fn short_rules_are_causes(report: Report, refusal: Refusal) {
+  require report.is_complete(refusal)
+  claim every rule in report.schema.shapes[refusal.shape].link_rules {
+    if report.was_short(report.records[refusal.id], rule, refusal.round) {
+      any cause in refusal.causes { cause is :shortage(shortage) and shortage.rule == rule }
+    }
+  }
+}
+
 proof fn blame_follows_rounds(report: Report, refusal: Refusal, to: Text, target: Text) {
   require report.is_faithful(refusal)
   claim refusal.blames((to, target)) == report.rests_on(refusal.id, refusal.shape, to, target)
@@ -128,11 +153,7 @@ proof fn blame_follows_rounds(report: Report, refusal: Refusal, to: Text, target
   prove round_after(report, refusal.id, refusal.shape) - 1 == refusal.round
 
   // Each rule that was short then has its shortage.
-  prove every rule in report.schema.shapes[refusal.shape].link_rules {
-    if report.was_short(record, rule, refusal.round) {
-      any cause in refusal.causes { cause is :shortage(shortage) and shortage.rule == rule }
-    }
-  }
+  short_rules_are_causes(report, refusal)
 
   // And each shortage is of such a rule, and lists the links that had been refused.
   prove every cause in refusal.causes {
@@ -281,8 +302,7 @@ proof fn citing_carries_over(
 proof fn inherited_blames_a_source(report: Report, refusal: Refusal) {
   require report.is_faithful(refusal), report.is_inherited(refusal.id, refusal.shape)
   claim any subject: (Text, Text) {
-    refusal.blames(subject)
-      and (report.is_failure(subject.0, subject.1) or report.is_inherited(subject.0, subject.1))
+    refusal.blames(subject) and report.stems_from_a_failure(subject.0, subject.1)
   }
 
   inherited_has_a_source(report, refusal.id, refusal.shape)
@@ -304,16 +324,14 @@ proof fn inherited_blames_a_source(report: Report, refusal: Refusal) {
 proof fn trace_reaches_a_problem(report: Report, trace: [Refusal], at: Int) {
   require 0 <= at < trace.size, has_blamed_further_down(trace)
   require every refusal in trace { report.is_faithful(refusal) }
-  require report.is_failure(trace[at].id, trace[at].shape)
-    or report.is_inherited(trace[at].id, trace[at].shape)
+  require report.stems_from_a_failure(trace[at].id, trace[at].shape)
   claim any refusal in trace { report.is_problem(refusal.id, refusal.shape) }
   decreases trace.size - at
 
   if not report.is_inherited(trace[at].id, trace[at].shape) { return }
   inherited_blames_a_source(report, trace[at])
   prove every below in at + 1..trace.size {
-    if report.is_failure(trace[below].id, trace[below].shape)
-        or report.is_inherited(trace[below].id, trace[below].shape) {
+    if report.stems_from_a_failure(trace[below].id, trace[below].shape) {
       any refusal in trace { report.is_problem(refusal.id, refusal.shape) }
     }
   } by {
@@ -321,23 +339,13 @@ proof fn trace_reaches_a_problem(report: Report, trace: [Refusal], at: Int) {
   }
 }
 
-spec fn Report.count_excused_ids(self, ids: [Text], shape: Str, round: Int) -> Int {
-  ids.count(to => {
-    @had_shape(to, shape, round) or @is_failure(to, shape) or @is_inherited_before(to, shape, round)
-  })
-}
-
-spec fn Report.is_met_if_excused(self, record: Record, rule: LinkRule, round: Int) -> Bool {
-  needed(record, rule) <= @count_excused_ids(linked(record, rule.label), rule.shape, round)
-}
-
 proof fn excused_add_up(report: Report, ids: [Text], shape: Str, round: Int) {
   require round >= 0
-  claim report.count_excused_ids(ids, shape, round)
+  claim ids.count(to => report.is_excused(to, shape, round))
     == ids.filter(id => report.had_shape(id, shape, round)).size
       + ids
         .filter(id => report.records.has(id) and not report.had_shape(id, shape, round))
-        .count(id => report.is_failure(id, shape) or report.is_inherited(id, shape))
+        .count(id => report.stems_from_a_failure(id, shape))
 
   last = ids.last() else return
   excused_add_up(report, ids[..ids.size - 1], shape, round)
@@ -345,14 +353,40 @@ proof fn excused_add_up(report: Report, ids: [Text], shape: Str, round: Int) {
     or report.is_inherited_before(last, shape, round) == report.is_inherited(last, shape)
 }
 
+proof fn shortage_matches_rule(report: Report, record: Record, shortage: Shortage, round: Int) {
+  require round >= 0, report.is_real_shortage(record, shortage, round)
+  claim would_be_met(report, record, shortage)
+    == report.is_met_if_excused(record, shortage.rule, round)
+
+  excused_add_up(report, linked(record, shortage.rule.label), shortage.rule.shape, round)
+}
+
 proof fn causes_match_rules(report: Report, refusal: Refusal) {
-  require report.bears_out(refusal), report.is_complete(refusal)
+  require report.is_faithful(refusal)
   claim report.is_inherited(refusal.id, refusal.shape) == every cause in refusal.causes {
     cause is :shortage(shortage) and would_be_met(report, report.records[refusal.id], shortage)
   }
 
   record = report.records[refusal.id]
   shape = report.schema.shapes[refusal.shape]
+
+  // A broken field is a cause, and each other cause is a real shortage.
+  prove passes_fields(record, shape) == every cause in refusal.causes { cause is :shortage(_) }
+  prove every cause in refusal.causes {
+    if cause is :shortage(shortage) {
+      shape.link_rules.has(shortage.rule)
+        and report.is_real_shortage(record, shortage, refusal.round)
+    }
+  }
+
+  // A rule that wasn't short is met, since the links that remained are excused.
+  prove every rule in shape.link_rules {
+    report.was_short(record, rule, refusal.round)
+      or report.is_met_if_excused(record, rule, refusal.round)
+  } by {
+    excused_add_up(report, linked(record, rule.label), rule.shape, refusal.round)
+  }
+
   prove round_after(report, refusal.id, refusal.shape) - 1 == refusal.round
   prove every cause in refusal.causes {
     if cause is :shortage(shortage) {
@@ -361,22 +395,10 @@ proof fn causes_match_rules(report: Report, refusal: Refusal) {
     }
   } by {
     if cause is :shortage(shortage) {
-      excused_add_up(
-        report,
-        linked(record, shortage.rule.label),
-        shortage.rule.shape,
-        refusal.round,
-      )
+      shortage_matches_rule(report, record, shortage, refusal.round)
     }
   }
 
-  prove every rule in shape.link_rules {
-    if report.was_short(record, rule, refusal.round) {
-      any cause in refusal.causes { cause is :shortage(shortage) and shortage.rule == rule }
-    }
-  }
-
-  prove report.is_inherited(refusal.id, refusal.shape)
-    == (passes_fields(record, shape)
-      and every rule in shape.link_rules { report.is_met_if_excused(record, rule, refusal.round) })
+  short_rules_are_causes(report, refusal)
+  inheritance_goes_by_rules(report, refusal.id, refusal.shape, refusal.round)
 }

@@ -15,11 +15,12 @@ proof fn survives_round(report: Report, id: Str, name: Str, round: Int) {
   require report.records.has(id), report.schema.shapes.has(name), report.had_shape(id, name, round)
   require passes_fields(report.records[id], report.schema.shapes[name])
   require every rule in report.schema.shapes[name].link_rules {
-    linked(report.records[id], rule.label).count(to => report.had_shape(to, rule.shape, round))
-      >= needed(report.records[id], rule)
+    not report.was_short(report.records[id], rule, round)
   }
 
   claim report.had_shape(id, name, round + 1)
+
+  if not report.had_shape(id, name, round + 1) { refused_broke_a_rule(report, id, name, round) }
 }
 
 proof fn group_outlasts(report: Report, group: Set<(Text, Text)>, round: Int) {
@@ -32,8 +33,7 @@ proof fn group_outlasts(report: Report, group: Set<(Text, Text)>, round: Int) {
   prove every pair in group { report.had_shape(pair.0, pair.1, round) } by {
     record = report.records[pair.0]
     prove every rule in report.schema.shapes[pair.1].link_rules {
-      linked(record, rule.label).count(to => report.had_shape(to, rule.shape, round - 1))
-        >= needed(record, rule)
+      not report.was_short(record, rule, round - 1)
     } by {
       count_grows(
         linked(record, rule.label),
@@ -80,8 +80,7 @@ proof fn verdict_survives(one: Report, other: Report, id: Str, name: Str, round:
   prove is_same_record(record, twin)
     and is_same_shape(one.schema.shapes[name], other.schema.shapes[name])
   prove every rule in one.schema.shapes[name].link_rules {
-    linked(twin, rule.label).count(to => other.had_shape(to, rule.shape, round))
-      >= needed(twin, rule)
+    not other.was_short(twin, rule, round)
   } by {
     prove is_permutation(linked(record, rule.label), linked(twin, rule.label))
     count_grows(
