@@ -1,8 +1,13 @@
-// Each test goes from the methods that build records and shapes to a verdict.
+// The methods that build records and shapes, and the verdicts that follow from them.
 
 import shapes { Record, Schema, Shape }
 
 fn aged(id: Str, age: Int) -> Record { Record(id).field("age", :int(age)) }
+
+test "a field keeps its last value, and a link is kept once" {
+  record = Record("a").field("n", :int(1)).field("n", :int(2)).link("to", "b").link("to", "b")
+  expect record.fields["n"] == :int(2) and record.links["to"].keys() == ["b"]
+}
 
 test "an optional field may be left out, but not be wrong" {
   schema = Schema([Shape("May").optional_field("age", :int), Shape("Must").field("age", :int)])

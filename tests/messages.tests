@@ -3,8 +3,8 @@
 import decimal { Unbounded }
 import json
 import shapes {
-  Check, DuplicateRecord, FieldConflict, LinkRule, LookupError, Record, Schema, Shape, Shortage,
-  Value,
+  Check, DuplicateRecord, FieldConflict, LinkRule, LookupError, Record, Schema, SchemaError, Shape,
+  Shortage, Value,
 }
 
 // Unicode's White_Space, apart from the plain space, and its Default_Ignorable_Code_Point. They're
@@ -182,6 +182,25 @@ test "each check says what a value must be" {
     (Check.one_of([]), "one of an empty list"),
   )
   expect "{check}" == words
+}
+
+test "values and checks print as a message needs them" {
+  check = Check.one_of([:text("a\n\"b"), :int(3), :float(3.0), :float(0.5), :bool(true)])
+  expect "{check}" == `one of "a\n\"b", 3, 3.0, 0.5, true`
+  expect "{Check.one_of([:text("team")])}" == `"team"`
+  expect "{Check.length_between(1, 8)}" == "text of 1 to 8 characters"
+  expect "{Check.number_between(0.0, 0.5)}" == "a number from 0 to 0.5"
+}
+
+test "a huge float doesn't print as an integer, and no text can break a line" {
+  expect "{Value.float(-1e19)} {Value.float(1e300)}" == "-10000000000000000000.0 1e+300"
+  expect "{Value.text("é\u{1b}\u{85}\u{2028}\u{202e}")}" == `"é\u001b\u0085\u2028\u202e"`
+}
+
+test "failures print as sentences" {
+  expect "{SchemaError.duplicate_shape("A")}" == "two shapes are named A"
+  expect "{DuplicateRecord { id: "a" }}" == `two records have the id "a"`
+  expect "{LookupError.unknown_record("a")}" == `no record has the id "a"`
 }
 
 expect "{LookupError.unknown_shape("Club")}" == "no shape is named Club"

@@ -1,3 +1,5 @@
+// The round and the causes of a refusal.
+
 import shapes { Cause, FieldRule, LinkRule, Record, Schema, Shape, Shortage, Value }
 import ./teams { member, team, team_schema }
 

@@ -1,3 +1,5 @@
+// Following a refusal back to its root causes.
+
 import shapes { Record, Schema, Shape }
 import ./teams { member, team, team_schema }
 
@@ -52,10 +54,4 @@ test "a refusal that 2^60 paths lead to is traced once" {
   }
 
   expect node_schema().validate(records).trace("a0", "Node").size == 1 + 2 * 60
-}
-
-test "failures print as sentences" {
-  expect "{shapes.SchemaError.duplicate_shape("A")}" == "two shapes are named A"
-  expect "{shapes.DuplicateRecord { id: "a" }}" == `two records have the id "a"`
-  expect "{shapes.LookupError.unknown_record("a")}" == `no record has the id "a"`
 }

@@ -1,3 +1,5 @@
+// Which records get which shapes, and the questions that ask.
+
 import shapes { DuplicateRecord, Record, Schema, Shape }
 import ./teams { member, team, team_schema }
 

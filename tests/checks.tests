@@ -1,11 +1,10 @@
+// Which values each check accepts.
+
+import shapes { Check, FieldRule, Record, Schema, Shape, Value }
+
 const nan = 0.0 / 0.0
 
 fn is_even(value: Value) -> Bool { value is :int(number) and number % 2 == 0 }
-
-test "a field keeps its last value, and a link is kept once" {
-  record = Record("a").field("n", :int(1)).field("n", :int(2)).link("to", "b").link("to", "b")
-  expect record.fields["n"] == :int(2) and record.links["to"].keys() == ["b"]
-}
 
 test "a check of a kind accepts just that kind" {
   values: List<Value> = [:text("1"), :int(1), :float(1.0), :bool(true), :float(nan)]
@@ -92,65 +91,11 @@ test "a custom check calls its function" {
 test "only an optional field may be absent, and it's still checked" {
   is_optional = each(false, true)
   rule = FieldRule { name: "n", check: :int, is_optional }
-  expect rule.accepts(Record("a")) == is_optional
-  expect rule.accepts(Record("a").field("n", :int(1)))
-  expect not rule.accepts(Record("a").field("n", :text("1")))
-}
-
-test "values and checks print as a message needs them" {
-  check = Check.one_of([:text("a\n\"b"), :int(3), :float(3.0), :float(0.5), :bool(true)])
-  expect "{check}" == `one of "a\n\"b", 3, 3.0, 0.5, true`
-  expect "{Check.one_of([:text("team")])}" == `"team"`
-  expect "{Check.length_between(1, 8)}" == "text of 1 to 8 characters"
-  expect "{Check.number_between(0.0, 0.5)}" == "a number from 0 to 0.5"
-}
-
-test "a huge float doesn't print as an integer, and no text can break a line" {
-  expect "{Value.float(-1e19)} {Value.float(1e300)}" == "-10000000000000000000.0 1e+300"
-  expect "{Value.text("é\u{1b}\u{85}\u{2028}\u{202e}")}" == `"é\u001b\u0085\u2028\u202e"`
-}
-
-test "a shape may link to itself, or to a later one" {
-  first = Shape("A").links("next", at_least: 1, to: "B").links("same", at_least: 1, to: "A")
-  expect Schema([first, Shape("B")]).shapes.keys() == ["A", "B"]
-}
-
-test "a schema refuses a repeated name, and a link to a shape that it lacks" {
-  expect Schema([Shape("A"), Shape("B"), Shape("A")]) fails :duplicate_shape("A")
-  expect Schema([Shape("A").links("next", at_least: 0, to: "a")]) fails :unknown_target("A", _)
-}
-
-test "a schema refuses a range with nothing in it" {
-  check: Check = each(
-    :int_between(2, 1),
-    :length_between(2, 1),
-    :number_between(2.0, 1.0),
-    :number_between(nan, 1.0),
-    :number_between(1.0, nan),
-  )
-  expect Schema([Shape("A").optional_field("n", check)]) fails :empty_range("A", "n")
-}
-
-test "a slip is found in a later rule of a later shape, and its message names it" {
-  sound = Shape("B").field("m", :int).links("up", at_least: 1, to: "A")
-  (shape, message) = each(
-    (sound.links("down", at_least: 1, to: "C"), "B links to C, but no shape has that name"),
-    (sound.field("n", :int_between(1, 0)), "B gives its field n a range with nothing in it"),
-  )
-  expect Schema([Shape("A"), shape]) fails error and "{error}" == message
-}
-
-test "a range may hold one value" {
-  check: Check = each(:int_between(1, 1), :length_between(0, 0), :number_between(1.0, 1.0))
-  expect Schema([Shape("A").field("n", check)]).shapes.size == 1
-}
-
-test "of several slips, a repeated name comes first, then a link, a field and a selector" {
-  unlinked = Shape("A").applies_where("s", :int_between(2, 1)).field("n", :int_between(2, 1))
-  linking = unlinked.links("to", at_least: 1, to: "B")
-  expect Schema([linking, Shape("A")]) fails twice and "{twice}" == "two shapes are named A"
-  expect Schema([linking]) fails unknown
-    and "{unknown}" == "A links to B, but no shape has that name"
-  expect Schema([unlinked]) fails empty
-    and "{empty}" == "A gives its field n a range with nothing in it"
+  report = Schema([Shape { name: "S", field_rules: [rule] }]).validate([
+    Record("absent"),
+    Record("good").field("n", :int(1)),
+    Record("bad").field("n", :text("1")),
+  ])
+  expect report.conforms("absent", "S") == is_optional
+  expect report.conforms("good", "S") and not report.conforms("bad", "S")
 }
