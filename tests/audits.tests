@@ -1,10 +1,7 @@
 // Audits of a small staff directory. test/large.stet has those of a million records.
 
 import shapes { Audit, Check, Record, Refusal, Report, Schema, Shape, Value }
-
-fn exactly(text: Str) -> Check { :one_of([:text(text)]) }
-
-fn of_kind(id: Str, kind: Str) -> Record { Record(id).field("kind", :text(kind)) }
+import ./teams { blue_person, exactly, member_by_kind, of_kind, team_by_kind }
 
 data Directory { shapes: List<Shape>, records: Map<Text, Record> = Map() }
 
@@ -15,23 +12,12 @@ fn Directory.report(self) -> Report { Schema(@shapes).validate(@records.values()
 fn Directory.audit(self) -> Audit { @report().audit() }
 
 fn blue_team() -> Directory {
-  var directory = Directory {
-    shapes: [
-      Shape("Team")
-        .applies_where("kind", exactly("team"))
-        .links("member", at_least: 2, to: "Member")
-        .every_link("member", to: "Member"),
-      Shape("Member")
-        .applies_where("kind", exactly("person"))
-        .field("age", :int_between(18, 120))
-        .links("team", at_least: 1, to: "Team"),
-    ],
-  }
-
+  team = team_by_kind().every_link("member", to: "Member")
+  var directory = Directory { shapes: [team, member_by_kind()] }
   directory.add(of_kind("blue", "team"))
   for id in ["cy", "di", "ed"] {
     directory.records["blue"].add_link("member", id)
-    directory.add(of_kind(id, "person").field("age", :int(30)).link("team", "blue"))
+    directory.add(blue_person(id, 30))
   }
 
   directory
@@ -185,7 +171,7 @@ test "with no selectors, or no shapes, every record is a stray" {
   expect not audit.passed() and audit.strays == ["b", "a"]
 }
 
-fn staff_schema(take badge: Check, boss: Str) -> Schema {
+fn badge_schema(take badge: Check, boss: Str) -> Schema {
   Schema([
     Shape("Staff")
       .applies_where("kind", exactly("person"))
@@ -197,14 +183,14 @@ fn staff_schema(take badge: Check, boss: Str) -> Schema {
 }
 
 test "a record fails each shape that applies to it once, however many selectors accept it" {
-  report = staff_schema(:anything, "Staff").validate([
+  report = badge_schema(:anything, "Staff").validate([
     of_kind("a", "person").field("badge", :int(1)),
     Record("b").field("badge", :int(2)).field("age", :int(30)).link("boss", "b"),
     Record("c").field("age", :int(30)),
   ])
   expect report.records_of("Staff") == ["b", "c"]
-  expect staff_schema(:int_between(9, 1), "Staff") fails :empty_range("Staff", "badge")
-  expect staff_schema(:anything, "Boss") fails :unknown_target("Staff", _)
+  expect badge_schema(:int_between(9, 1), "Staff") fails :empty_range("Staff", "badge")
+  expect badge_schema(:anything, "Boss") fails :unknown_target("Staff", _)
 
   audit = report.audit()
   expect subjects(audit.problems) == "a as Staff, a as Named" and audit.strays == ["c"]

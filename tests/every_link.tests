@@ -2,7 +2,7 @@
 
 import shapes { LinkRule, Record, Schema, Shape, Shortage }
 
-fn node_schema() -> Schema {
+fn every_link_schema() -> Schema {
   Schema([Shape("Node").field("ok", :anything).every_link("next", to: "Node")])
 }
 
@@ -13,17 +13,17 @@ fn node(id: Str, next: [Str]) -> Record {
 }
 
 test "having no links under the label meets a rule for every link" {
-  report = node_schema().validate([node("a", []), node("b", []).link("other", "ghost")])
+  report = every_link_schema().validate([node("a", []), node("b", []).link("other", "ghost")])
   expect report.records_of("Node") == ["a", "b"]
 }
 
 test "sound cycles meet a rule for every link" {
-  report = node_schema().validate([node("a", ["b", "c"]), node("b", ["a"]), node("c", ["c"])])
+  report = every_link_schema().validate([node("a", ["b", "c"]), node("b", ["a"]), node("c", ["c"])])
   expect report.records_of("Node") == ["a", "b", "c"]
 }
 
 test "a link to no record breaks a rule for every link in round 0" {
-  report = node_schema().validate([node("a", ["bad", "ghost", "a"]), Record("bad")])
+  report = every_link_schema().validate([node("a", ["bad", "ghost", "a"]), Record("bad")])
   refusal = try report.refusal("a", "Node")
   rule = LinkRule { label: "next", at_least: 0, shape: "Node", is_for_every_link: true }
   shortage = Shortage { rule, remaining: ["bad", "a"], refused: [], dangling: ["ghost"] }
@@ -32,7 +32,8 @@ test "a link to no record breaks a rule for every link in round 0" {
 }
 
 test "one refused link breaks a rule for every link, however many are sound" {
-  report = node_schema().validate([node("a", ["a", "bad", "b"]), node("b", []), Record("bad")])
+  report =
+    every_link_schema().validate([node("a", ["a", "bad", "b"]), node("b", []), Record("bad")])
   expect report.records_of("Node") == ["b"]
   expect report.explain("a", "Node") == """
     "a" is refused as Node:

@@ -1,38 +1,29 @@
 // Records that come in parts. test/large.stet joins a million of them.
 
 import shapes { FieldConflict, Record, Schema, Shape, Value }
+import ./teams { blue_person, member_by_kind, of_kind, team_by_kind }
 
-fn staff_schema() -> Schema {
-  Schema([
-    Shape("Team")
-      .applies_where("kind", :one_of([:text("team")]))
-      .links("member", at_least: 2, to: "Member"),
-    Shape("Member")
-      .applies_where("kind", :one_of([:text("person")]))
-      .field("age", :int_between(18, 120))
-      .links("team", at_least: 1, to: "Team"),
-  ])
-}
+fn schema_by_kind() -> Schema { Schema([team_by_kind(), member_by_kind()]) }
 
 fn five_parts() -> List<Record> {
   [
-    Record("di").field("kind", :text("person")),
-    Record("blue").field("kind", :text("team")).link("member", "cy"),
-    Record("cy").field("kind", :text("person")).field("age", :int(41)).link("team", "blue"),
+    of_kind("di", "person"),
+    of_kind("blue", "team").link("member", "cy"),
+    blue_person("cy", 41),
     Record("di").field("age", :int(30)).link("team", "blue"),
     Record("blue").link("member", "di"),
   ]
 }
 
-fn audit_words(parts: List<Record>) -> Text { "{staff_schema().validate_parts(parts).audit()}" }
+fn audit_words(parts: List<Record>) -> Text { "{schema_by_kind().validate_parts(parts).audit()}" }
 
 test "parts make whole records, each in the place of its first part" {
   expect audit_words(five_parts()) == "passed: 3 records"
-  expect staff_schema().validate_parts(five_parts()).records_of("Member") == ["di", "cy"]
+  expect schema_by_kind().validate_parts(five_parts()).records_of("Member") == ["di", "cy"]
 }
 
 test "validate still takes a second part for a slip" {
-  expect staff_schema().validate(five_parts()) fails error
+  expect schema_by_kind().validate(five_parts()) fails error
     and "{error}" == `two records have the id "di"`
 }
 
@@ -49,7 +40,7 @@ test "a link that two parts give counts once" {
 test "refusals and audits are about the whole records" {
   var parts = five_parts()
   for at in [2, 3] { parts[at].fields["age"] = :int(7) }
-  refusal = staff_schema().validate_parts(parts).trace("blue", "Team")[0]
+  refusal = schema_by_kind().validate_parts(parts).trace("blue", "Team")[0]
   expect refusal.causes.map(cause => "{cause}")
     == [`member needs 2 links to Member, but has none; refused: "cy", "di"`]
   expect audit_words(parts) == """
@@ -75,7 +66,7 @@ test "a part may have only its id, which is compared as it's spelled" {
 test "no parts make no records" { expect audit_words([]) == "passed: 0 records" }
 
 test "under each label, a link keeps the first place that a part gave it" {
-  report = staff_schema().validate_parts([
+  report = schema_by_kind().validate_parts([
     Record("a").link("x", "3").link("y", "2").link("x", "1"),
     Record("b").link("x", "9"),
     Record("a").link("z", "1").link("x", "4").link("x", "3").link("x", "2"),
@@ -92,7 +83,7 @@ test "a good age never hides a bad one, wherever its part comes" {
   var parts = five_parts()
   parts.insert(at, Record("di").field("age", :int(7)))
   ages = if at <= 3 { "7 and 30" } else { "30 and 7" }
-  expect staff_schema().validate_parts(parts) fails error
+  expect schema_by_kind().validate_parts(parts) fails error
     and "{error}" == "the parts of \"di\" give age as both {ages}"
 }
 
@@ -112,16 +103,16 @@ test "parts agree only on the very same value, even in a field that no shape men
   (later, later_words) = values[each(0..values.size)]
   parts: List<Record> = [Record("a").field("f", earlier), Record("a").field("f", later)]
   if earlier_words == later_words {
-    expect "{staff_schema().validate_parts(parts).records["a"].fields["f"]}" == "{earlier}"
+    expect "{schema_by_kind().validate_parts(parts).records["a"].fields["f"]}" == "{earlier}"
   } else {
-    expect staff_schema().validate_parts(parts) fails error
+    expect schema_by_kind().validate_parts(parts) fails error
       and "{error}" == "the parts of \"a\" give f as both {earlier_words} and {later_words}"
   }
 }
 
 test "of several conflicts, the first that's met is named" {
   parts = five_parts() + [Record("cy").field("age", :int(42)), Record("di").field("age", :int(31))]
-  expect staff_schema().validate_parts(parts) fails FieldConflict {
+  expect schema_by_kind().validate_parts(parts) fails FieldConflict {
     id: "cy",
     field: "age",
     earlier: :int(41),

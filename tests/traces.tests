@@ -34,10 +34,10 @@ test "a record that conforms has nothing to trace" {
   expect report.explain("a", "All") fails :unknown_shape("All")
 }
 
-fn node_schema() -> Schema { Schema([Shape("Node").links("to", at_least: 1, to: "Node")]) }
+fn one_link_schema() -> Schema { Schema([Shape("Node").links("to", at_least: 1, to: "Node")]) }
 
 test "a refusal comes before those that it cites, even one that was found first" {
-  report = node_schema().validate([
+  report = one_link_schema().validate([
     Record("top").link("to", "end").link("to", "middle"),
     Record("middle").link("to", "end"),
     Record("end"),
@@ -53,5 +53,5 @@ test "a refusal that 2^60 paths lead to is traced once" {
     }
   }
 
-  expect node_schema().validate(records).trace("a0", "Node").size == 1 + 2 * 60
+  expect one_link_schema().validate(records).trace("a0", "Node").size == 1 + 2 * 60
 }
