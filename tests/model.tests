@@ -10,9 +10,12 @@ data Demand { label: Int, at_least: Size?, kind: Int }  // With no minimum, it's
 data Kind { least_score: Int?, demands: List<Demand>, selected_tags: List<Int> = [] }
 data World { nodes: List<Node>, kinds: List<Kind> }
 
+// Where they're mixed, about a third of the demands are for every link.
+type LinkRules = only_minimums | mixed
+
 // Links may repeat, lead back to their own node or dangle. Scores are mostly good, so that cycles
 // survive and failures have far to travel.
-fn draw_world(seed: u32) -> World {
+fn draw_world(seed: u32, rules: LinkRules) -> World {
   var rng = random.new(seed)
   node_count = rng.between(1, 12)
   kind_count = rng.between(1, 3)
@@ -28,7 +31,11 @@ fn draw_world(seed: u32) -> World {
     least_score: if rng.chance(0.3) { none } else { rng.below(3) },
     demands: List.filled_by(rng.between(1, 2), _ => Demand {
       label: rng.below(2),
-      at_least: [0, 1, 1, 1, 2, 2][rng.below(6)],
+      at_least: if rules is :mixed and rng.chance(0.3) {
+        none
+      } else {
+        [0, 1, 1, 1, 2, 2][rng.below(6)]
+      },
       kind: rng.below(kind_count),
     }),
   })
@@ -36,17 +43,8 @@ fn draw_world(seed: u32) -> World {
   World { nodes, kinds }
 }
 
-// The same world, but about a third of its demands are for every link.
-fn draw_mixed_world(seed: u32) -> World {
-  var rng = random.new(~seed), world = draw_world(seed)
-  for edit kind in world.kinds {
-    for edit demand in kind.demands {
-      if rng.chance(0.3) { demand.at_least = none }
-    }
-  }
-
-  world
-}
+// Runs the test with a world of each sort.
+fn each_world(seed: u32) -> World { draw_world(seed, each(LinkRules.all)) }
 
 // Gives most nodes a tag, and has each kind select from none to three of the tags.
 fn World.with_selectors(take self, seed: u32) -> World {
@@ -130,7 +128,7 @@ fn World.validate(self, seed: u32) -> Report {
 }
 
 test "the verdicts are the model's, in whatever order either one works" (seed: u32, order: u32) {
-  world = each(draw_world(seed), draw_mixed_world(seed))
+  world = each_world(seed)
   report = world.validate(order)
   conforming = world.conforming(order)
   for (node, kind) in world.pairs() {
@@ -144,7 +142,7 @@ test "the verdicts are the model's, in whatever order either one works" (seed: u
 
 // The claims would let a refusal wait for a later round, and so give a longer story than it needs.
 test "each refusal comes in the first round that could make it" (seed: u32) {
-  world = each(draw_world(seed), draw_mixed_world(seed))
+  world = each_world(seed)
   report = world.validate(seed)
   var assumed = world.pairs()
   for round in 0..world.pairs().size {
@@ -168,7 +166,7 @@ fn sorted_words(report: Report, id: Str, shape: Str) -> List<Text> {
 }
 
 test "order doesn't change what an explanation says" (seed: u32, order: u32) {
-  world = each(draw_world(seed), draw_mixed_world(seed))
+  world = each_world(seed)
   one = world.validate(seed)
   other = world.validate(order)
   for (node, kind) in world.pairs() {
@@ -177,7 +175,7 @@ test "order doesn't change what an explanation says" (seed: u32, order: u32) {
 }
 
 test "selectors never change a verdict or an explanation" (seed: u32) {
-  world = draw_mixed_world(seed)
+  world = draw_world(seed, :mixed)
   plain = world.validate(seed)
   selective = world.with_selectors(seed).validate(seed)
   for (node, kind) in world.pairs() {
@@ -195,7 +193,7 @@ fn number_in(name: Str) -> Int {
 // Reads each trace from its end, as a doubter would: a step may use only the world's own data, and
 // the steps that have been accepted already.
 test "a trace proves its refusal, with no step that rests on itself" (seed: u32) {
-  world = each(draw_world(seed), draw_mixed_world(seed))
+  world = each_world(seed)
   report = world.validate(seed)
   for start in world.pairs() {
     var assumed = world.pairs()
@@ -238,10 +236,10 @@ fn World.is_true(self, cause: shapes.Cause, pair: (Int, Int), assumed: [(Int, In
 }
 
 test "the generated worlds have both lasting cycles and long failures" {
-  has_only_minimums = each(true, false)
+  rules = each(LinkRules.all)
   var mixed = 0, deep = 0
   for seed in 0..200 {
-    world = if has_only_minimums { draw_world(u32(seed)) } else { draw_mixed_world(u32(seed)) }
+    world = draw_world(u32(seed), rules)
     report = world.validate(0)
     rounds = world.pairs().filter_map(((node, kind)) => report.refusal("r{node}", "S{kind}")?.round)
     if 0 < rounds.size < world.pairs().size { mixed += 1 }
@@ -296,7 +294,7 @@ fn expect_same_answers(one: Report, other: Report) {
 }
 
 test "however records are split, they get the model's verdicts" (seed: u32, order: u32) {
-  world = each(draw_world(seed), draw_mixed_world(seed))
+  world = each_world(seed)
   whole = world.validate(order)
   report = whole.schema.validate_parts(split(whole.records.values(), order))
   conforming = world.conforming(order)
@@ -306,7 +304,7 @@ test "however records are split, they get the model's verdicts" (seed: u32, orde
 }
 
 test "parts get the answers that they would if they were joined by hand" (seed: u32, order: u32) {
-  whole = draw_mixed_world(seed).with_selectors(seed).validate(order)
+  whole = draw_world(seed, :mixed).with_selectors(seed).validate(order)
   parts = split(whole.records.values(), order)
   expect_same_answers(
     whole.schema.validate_parts(parts),
@@ -315,7 +313,7 @@ test "parts get the answers that they would if they were joined by hand" (seed: 
 }
 
 test "where no id is repeated, both ways to validate give the same answers" (seed: u32) {
-  whole = draw_mixed_world(seed).with_selectors(seed).validate(seed)
+  whole = draw_world(seed, :mixed).with_selectors(seed).validate(seed)
   expect_same_answers(whole.schema.validate_parts(whole.records.values()), whole)
 }
 
@@ -374,7 +372,7 @@ fn World.plain_audit(self, report: Report) -> Audit {
 }
 
 test "an audit is the model's, and passes just when the world is valid" (seed: u32, order: u32) {
-  world = each(draw_world(seed), draw_mixed_world(seed)).with_selectors(seed)
+  world = each_world(seed).with_selectors(seed)
   report = world.validate(order)
   audit = report.audit()
   expect audit == world.plain_audit(report)
@@ -387,7 +385,7 @@ test "an audit is the model's, and passes just when the world is valid" (seed: u
 }
 
 test "each knock-on's trace reaches a problem" (seed: u32) {
-  report = each(draw_world(seed), draw_mixed_world(seed)).with_selectors(seed).validate(seed)
+  report = each_world(seed).with_selectors(seed).validate(seed)
   audit = report.audit()
   for knock_on in audit.knock_ons {
     expect report.trace(knock_on.id, knock_on.shape).any(refusal => audit.problems.has(refusal))
@@ -397,7 +395,7 @@ test "each knock-on's trace reaches a problem" (seed: u32) {
 test "the generated audits include the rare cases, and are the model's there too" {
   var passed = 0, late_problems = 0, cited_chains = 0, cited_and_inherited = 0
   for seed in 0..600 {
-    world = draw_mixed_world(u32(seed)).with_selectors(u32(seed))
+    world = draw_world(u32(seed), :mixed).with_selectors(u32(seed))
     report = world.validate(0)
     audit = report.audit()
     expect audit == world.plain_audit(report)
