@@ -65,7 +65,7 @@ A message lists up to ten choices in full. A longer list reads `one of 1,200 cho
 | May not make | `Schema(…)`, `validate`, `validate_parts`, `refusal`, `refusals_of`, `trace`, `explain`, `audit` and `applies_to` |
 | May make | All the others: `conforms`, `shapes_of`, `records_of`, a check's `accepts`, `linked_ids`, `rule`, `passed`, building records and shapes, and printing anything |
 
-A call from the first row can stop a release that has to prove this package's claims, most of which would then be defined in terms of themselves. To check a field against other records, validate those first, give the check that report, and have it ask `conforms`, as `is_product` does in test/importer.sh.
+A call from the first row can stop a release that has to prove this package's claims, most of which would then be defined in terms of themselves. To check a field against other records, validate those first, give the check that report, and have it ask `conforms`, as `is_product` does in test/release_with_risky_checks.sh.
 
 A check may be given any value, even one that another rule for its field refuses. So `.field("n", :int)` doesn't keep text from a later check on `n`. Have it return false for a value that it doesn't expect.
 
@@ -265,5 +265,5 @@ These hold for all records and shapes, in every call that returns. The claims ar
 - That a refusal comes in the first round that could make it, and that the order of records, links, shapes and rules doesn't change what an explanation says. Both are tested on generated records, where a plain model also checks the verdicts and replays each trace.
 - That selectors never change an explanation. That's tested on generated records too, where a plain model also checks each audit.
 - Which conflict is named when the parts have several, and which of its values is the earlier. Generated records are also split into parts, and their answers compared with those of a join by hand.
-- That a program which imports this can be released. test/lone_check.sh shows that one with no claims has none of the package's to prove. slow/checks.sh releases ordinary checks afresh, one at a time, with and without a claim. The other shell scripts in test/ release checks that may panic, loop and recurse, and the examples above.
+- That a program which imports this can be released. test/release_without_claims.sh shows that one with no claims has none of the package's to prove. slow/checks.sh releases ordinary checks afresh, one at a time, with and without a claim. The other shell scripts in test/ release checks that may panic, loop and recurse, and the examples above.
 - Speed. test/large.stet runs a million records through the slowest layouts for validating and auditing, joins a million parts, and adds a million links to one record. test/costs.stet compares the cost of refusals whose checks hold little and much, and whose records have few links and many.

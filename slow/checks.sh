@@ -2,33 +2,39 @@
 # Releases a program for each of several ordinary custom checks. They go one at a time, since a
 # release can pass with them all and fail with one. Run this from the package's folder.
 . test/support/releases.sh
+. "$package/test/support/orders.sh"
 
-# Releases the program as it is, and then with a claim of its own.
+# Releases the check in src/item.stet in a program without claims, and then in one with a claim.
 release_both_ways() {
+  write_main_without_claims
   release_and_expect "$1"
-  cp src/main.stet "$folder/plain"
-  add_claim
+  write_main_with_a_claim
   release_and_expect "$1"
-  mv "$folder/plain" src/main.stet
 }
 
-write_program is_ok <<'END'
-import local/shapes { Record, Schema, Shape, Value }
+cat > src/item.stet <<'END'
+import local/shapes { Check, Value }
+
+pub fn item_check() -> Check { :custom("valid", is_ok) }
 
 fn is_ok(value: Value) -> Bool { value is :int(number) and number * number < 10 }
 END
 release_both_ways "$refused"
 
-write_program 'is_ok(_, 5)' <<'END'
-import local/shapes { Record, Schema, Shape, Value }
+cat > src/item.stet <<'END'
+import local/shapes { Check, Value }
+
+pub fn item_check() -> Check { :custom("valid", is_ok(_, 5)) }
 
 fn is_ok(value: Value, step: Int) -> Bool { value is :int(number) and number % step == 0 }
 END
 release_both_ways "$refused"
 
-write_program is_ok <<'END'
+cat > src/item.stet <<'END'
 import url
-import local/shapes { Record, Schema, Shape, Value }
+import local/shapes { Check, Value }
+
+pub fn item_check() -> Check { :custom("valid", is_ok) }
 
 fn is_ok(value: Value) -> Bool {
   :text(text) = value else return false
@@ -37,14 +43,39 @@ fn is_ok(value: Value) -> Bool {
 END
 release_both_ways "$accepted"  # "nut" is a relative URL.
 
-# The same program, without its audit.
-grep -v 'audit()' src/main.stet > "$folder/edited"
-mv "$folder/edited" src/main.stet
-release_both_ways '"a" conforms to Order'
+# The same check, in programs that never audit.
+cat > src/main.stet <<'END'
+import local/shapes { Record, Schema, Shape }
+import ./item { item_check }
 
-write_program is_ok <<'END'
+fn main() {
+  shape = Shape("Order").applies_where("item", :anything).field("item", item_check())
+  report = Schema([shape]).validate([Record("a").field("item", :text("nut"))])
+  Console.print(report.explain("a", "Order"))
+}
+END
+release_and_expect '"a" conforms to Order'
+
+cat > src/main.stet <<'END'
+import local/shapes { Record, Schema, Shape }
+import ./item { item_check }
+
+fn main() -> u8 {
+  claim if succeeds { result <= 1 }
+
+  shape = Shape("Order").applies_where("item", :anything).field("item", item_check())
+  report = Schema([shape]).validate([Record("a").field("item", :text("nut"))])
+  Console.print(report.explain("a", "Order"))
+  if report.records.is_empty() { 1 } else { 0 }
+}
+END
+release_and_expect '"a" conforms to Order'
+
+cat > src/item.stet <<'END'
 import json
-import local/shapes { Record, Schema, Shape, Value }
+import local/shapes { Check, Value }
+
+pub fn item_check() -> Check { :custom("valid", is_ok) }
 
 fn is_ok(value: Value) -> Bool {
   :text(text) = value else return false
@@ -54,9 +85,11 @@ fn is_ok(value: Value) -> Bool {
 END
 release_both_ways "$refused"
 
-write_program is_ok <<'END'
+cat > src/item.stet <<'END'
 import unicode
-import local/shapes { Record, Schema, Shape, Value }
+import local/shapes { Check, Value }
+
+pub fn item_check() -> Check { :custom("valid", is_ok) }
 
 fn is_ok(value: Value) -> Bool {
   :text(text) = value else return false
@@ -65,8 +98,10 @@ fn is_ok(value: Value) -> Bool {
 END
 release_both_ways "$accepted"
 
-write_program is_ok <<'END'
-import local/shapes { Record, Schema, Shape, Value }
+cat > src/item.stet <<'END'
+import local/shapes { Check, Value }
+
+pub fn item_check() -> Check { :custom("valid", is_ok) }
 
 fn is_ok(value: Value) -> Bool {
   :text(text) = value else panic("an item is text")
@@ -75,19 +110,25 @@ fn is_ok(value: Value) -> Bool {
 END
 release_both_ways "$accepted"
 
-write_program 'is_ok(_, :text)' <<'END'
-import local/shapes { Check, Record, Schema, Shape, Value }
+cat > src/item.stet <<'END'
+import local/shapes { Check, Value }
+
+pub fn item_check() -> Check { :custom("valid", is_ok(_, :text)) }
 
 fn is_ok(value: Value, check: Check) -> Bool { not check.accepts(value) }
 END
 release_both_ways "$refused"
 
-write_catalog_program 'catalog.conforms(id, "Product") catch _ { false }'
+write_catalog_check
 release_both_ways "$refused"
 
 # This check makes every call that README.md allows one to.
-write_program 'is_ok(_, known_catalog(), known_catalog().audit())' <<'END'
-import local/shapes { Audit, Record, Report, Schema, Shape, Value }
+cat > src/item.stet <<'END'
+import local/shapes { Audit, Check, Record, Report, Schema, Shape, Value }
+
+pub fn item_check() -> Check {
+  :custom("valid", is_ok(_, known_catalog(), known_catalog().audit()))
+}
 
 fn known_catalog() -> Report {
   product = Shape("Product").applies_where("name", :anything).field("name", :not_blank)

@@ -1,15 +1,6 @@
 #!/bin/sh
-# Releases and runs README.md's example of records that come in parts, under the limit on panics that
-# README.md says an importer can set.
-set -eu
-
-package=$PWD
-folder=$(mktemp -d)
-trap 'rm -rf "$folder"' EXIT
-
-stet new "$folder/joiner" tool empty
-cd "$folder/joiner"
-stet add "$package" local/shapes
+# A program that imports the package can say `must only panic explicitly`, and still be released.
+. test/support/releases.sh
 
 cat > src/main.stet <<'END'
 must only panic explicitly
@@ -38,8 +29,4 @@ fn main() {
 }
 END
 
-stet release
-out/main > printed
-diff - printed <<'END'
-di, cy
-END
+release_and_expect 'di, cy'

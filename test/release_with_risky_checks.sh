@@ -1,15 +1,7 @@
 #!/bin/sh
-# Adds this package to a new program, as README.md says to, and then releases and runs that.
-# It has a claim, so its release proves the package's again, for the custom checks that it has.
-set -eu
-
-package=$PWD
-folder=$(mktemp -d)
-trap 'rm -rf "$folder"' EXIT
-
-stet new "$folder/importer" tool empty
-cd "$folder/importer"
-stet add "$package" local/shapes
+# A program is released though its checks may panic, loop, recurse or call back into the package.
+# It has a claim, so its release proves the package's again, with those checks in them.
+. test/support/releases.sh
 
 # There's a check for each way that a function can defeat a proof that it returns.
 cat > src/main.stet <<'END'
@@ -71,10 +63,7 @@ fn main() -> u8 {
 }
 END
 
-stet release
-out/main > printed
-diff - printed <<'END'
-"a" is refused as Order:
+release_and_expect '"a" is refused as Order:
   count is 7, but must be a multiple of 5
   count is 7, but must be small when squared
   count is 7, but must be quick to fall
@@ -82,5 +71,4 @@ diff - printed <<'END'
   item is "nut", but must be other than text
   item is "nut", but must be a product
 failed: 0 problems, 0 knock-ons, 1 stray
-no shape applies to "a"
-END
+no shape applies to "a"'
