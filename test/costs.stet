@@ -2,12 +2,7 @@
 
 import shapes { Check, Record, Report, Schema, Shape, Value }
 import unix
-
-data Wrong { what: Text }
-
-fn confirm(is_right: Bool, what: Str) {
-  if not is_right { fail Wrong { what } }
-}
+import ./support/confirming { Wrong, confirm }
 
 data Usage { time: Duration, peak_megabytes: Int }
 
@@ -158,8 +153,8 @@ fn is_first_choice(value: Value, check: Check) -> Bool {
 }
 
 // Half of the records lack the field, and the rest have a bad value, unless that's slow to check.
-fn Holding.validate(self, count: Size) -> Report {
-  check: Check = match self {
+fn report_holding(holding: Holding, count: Size) -> Report {
+  check: Check = match holding {
     :many_choices => :one_of(codes(count))
     :long_choice => :one_of(codes(10) + [:text("long text ".repeat(10 * count))])
     :list => :custom("first", is_first_of(_, codes(count)))
@@ -170,7 +165,7 @@ fn Holding.validate(self, count: Size) -> Report {
 
   checking("S", "x", check).validate(List.filled_by(2_000, at => {
     record = Record("r{at}")
-    if at % 2 == 0 or self is :many_choices { record } else { record.field("x", :text("X")) }
+    if at % 2 == 0 or holding is :many_choices { record } else { record.field("x", :text("X")) }
   }))
 }
 
@@ -179,7 +174,7 @@ type Fault = missing_title | blank_title | no_coach | unknown_coach | refused_co
 
 // Ten thousand people belong to the team, and it links to some of them under several labels. Each
 // of its rules for those is met by its first two links, if it needs any.
-fn Fault.validate(self, link_count: Size) -> Report {
+fn report_with_fault(fault: Fault, link_count: Size) -> Report {
   schema = Schema([
     Shape("Team")
       .field("title", :not_blank)
@@ -194,7 +189,7 @@ fn Fault.validate(self, link_count: Size) -> Report {
   ])
 
   titled = Record("blue").field("title", :text("Blue Jays"))
-  var team = match self {
+  var team = match fault {
     :missing_title => Record("blue").link("coach", "good")
     :blank_title => Record("blue").field("title", :text("")).link("coach", "good")
     :no_coach => titled
@@ -217,10 +212,12 @@ fn main() {
   confirm_cheap("explaining a large team", 500, () => ask_of_each_member(is_explained))
   confirm_cheap("tracing a large team", 500, () => ask_of_each_member(is_traced))
   for holding in Holding.all {
-    confirm_same_cost("holding {holding}", holding.validate(20), holding.validate(50_000), "S")
+    (small, large) = (report_holding(holding, 20), report_holding(holding, 50_000))
+    confirm_same_cost("holding {holding}", small, large, "S")
   }
 
   for fault in Fault.all {
-    confirm_same_cost("links, with {fault}", fault.validate(2), fault.validate(10_000), "Member")
+    (small, large) = (report_with_fault(fault, 2), report_with_fault(fault, 10_000))
+    confirm_same_cost("links, with {fault}", small, large, "Member")
   }
 }

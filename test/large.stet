@@ -2,14 +2,9 @@
 // their answers, and prints their times.
 
 import shapes { Audit, Record, Report, Schema, Shape }
+import ./support/confirming { confirm }
 
 const size = 1_000_000
-
-data Wrong { what: Text }
-
-fn confirm(is_right: Bool, what: Str) {
-  if not is_right { fail Wrong { what } }
-}
 
 fn timed_validate(name: Str, schema: Schema, take records: List<Record>) -> Report {
   start = Clock.monotonic()
