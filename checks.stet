@@ -71,7 +71,7 @@ Check is Shown {
       :int => "an integer"
       :int_between(low, high) => "an integer from {low} to {high}"
       :number => "a number"
-      :number_between(low, high) => "a number from {float_text(low)} to {float_text(high)}"
+      :number_between(low, high) => "a number from {bound_text(low)} to {bound_text(high)}"
       :bool => "true or false"
       :one_of([]) => "one of an empty list"
       :one_of([only]) => "{only}"
@@ -86,11 +86,6 @@ Check is Shown {
 }
 
 fn value_list(values: [Value]) -> Text { values.map(value => "{value}").join(", ") }
-
-// To ==, a NaN isn't even the same as itself.
-fn is_same_value(one: Value, other: Value) -> Bool {
-  one == other or (one is :float(a) and other is :float(b) and a.is_nan() and b.is_nan())
-}
 
 fn is_between(value: Value, low: F64, high: F64) -> Bool {
   match value {

@@ -114,9 +114,3 @@ fn Record.add_links(edit self, label: Str, ids: Set<Text>) {
 
   for to in ids { @add_link(label, to) }
 }
-
-// Whether no check could tell the two apart. A custom one can tell 0.0 from -0.0, though
-// is_same_value can't. Every NaN has the same bits.
-fn is_identical(one: Value, other: Value) -> Bool {
-  if one is :float(a) and other is :float(b) { a.bits() == b.bits() } else { one == other }
-}

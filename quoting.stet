@@ -9,6 +9,12 @@ fn quoted(text: Str) -> Text {
   escaped(json.encode(text))
 }
 
+fn quoted_list(ids: [Text]) -> Text {
+  claim every id in ids { result.contains(quoted(id)) }
+
+  ids.map(id => quoted(id)).join(", ")
+}
+
 // Shows the name of a shape, a field or a label, in quotes only if it could be misread without.
 fn named(name: Str) -> Text {
   is_plain = not name.is_empty()

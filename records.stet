@@ -2,33 +2,6 @@
 
 part of shapes
 
-pub type Value = text(Text) | int(Int) | float(F64) | bool(Bool)
-
-Value is Shown {
-  fn text(self) -> Text {
-    match self {
-      :text(text) => quoted(text)
-      :int(number) => "{number}"
-      // A float's own text leaves out this sign, though a custom check can tell the zeros apart.
-      :float(number) if number.bits() == (-0.0).bits() => "-0.0"
-      // Without its point, a whole float would look like the integer that it isn't.
-      :float(number) if prints_as_integer(number) => "{float_text(number)}.0"
-      :float(number) => float_text(number)
-      :bool(flag) => "{flag}"
-    }
-  }
-}
-
-// A large float usually prints with its last digits rounded, which could put it on the wrong side
-// of an integer in the same message.
-fn float_text(number: F64) -> Text {
-  if prints_as_integer(number) { number.to_fixed(0) } else { "{number}" }
-}
-
-fn prints_as_integer(number: F64) -> Bool {
-  "{number}".trim_prefix("-").bytes.all(byte => byte.is_digit())
-}
-
 // Under each label, links has the ids of the records that this one links to. They're a set, so
 // naming a record twice doesn't count as two links.
 pub data Record { id: Text, fields: Map<Text, Value> = Map(), links: Map<Text, Set<Text>> = Map() }

@@ -7,7 +7,33 @@ part of shapes
 // are facts about the record itself. In a later one they're shortages left by earlier rounds.
 pub data Refusal { id: Text, shape: Text, round: Size, causes: List<Cause> }
 
+Refusal is Shown {
+  fn text(self) -> Text {
+    claim every cause in @causes { result.contains("\n  {cause}") }
+
+    var text = "{quoted(@id)} is refused as {named(@shape)}:"
+    for cause in @causes { text.add("\n  {cause}") }
+    text
+  }
+}
+
 pub type Cause = missing_field(SharedRule) | bad_field(SharedRule, Value) | shortage(Shortage)
+
+Cause is Shown {
+  fn text(self) -> Text {
+    claim if self is :shortage(shortage) { result == "{shortage}" }
+
+    match self {
+      :missing_field(broken) => field_text(broken.rule(), "missing")
+      :bad_field(broken, value) => field_text(broken.rule(), "{value}")
+      :shortage(shortage) => "{shortage}"
+    }
+  }
+}
+
+fn field_text(rule: FieldRule, found: Str) -> Text {
+  "{named(rule.name)} is {found}, but must be {rule.check}"
+}
 
 // Points to a field rule in the report's schema. A copy of the rule would cost as much as all that
 // its check holds, which may be a whole catalog. Shapes and schemas can't keep their rules frozen
@@ -32,6 +58,29 @@ pub data Shortage {
   remaining: List<Text>,  // Still assumed to have the rule's shape, though they may lose it too.
   refused: List<Text>,    // Refused that shape in an earlier round.
   dangling: List<Text>,   // No record has these ids.
+}
+
+Shortage is Shown {
+  fn text(self) -> Text {
+    claim every id in @refused { result.contains(quoted(id)) }
+    claim every id in @dangling { result.contains(quoted(id)) }
+
+    var text = "{named(@rule.label)} needs "
+    if @rule.is_for_every_link {
+      text.add("every link to be to {named(@rule.shape)}")
+    } else {
+      text.add("{@rule.at_least.with_noun("link", "links")} to {named(@rule.shape)}, but has ")
+
+      // Those that remain may have been refused since, so their number is only a limit.
+      text.add(
+        if @remaining.is_empty() { "none" } else { "at most {@remaining.size.with_commas()}" }
+      )
+    }
+
+    if not @refused.is_empty() { text.add("; refused: {quoted_list(@refused)}") }
+    if not @dangling.is_empty() { text.add("; no such record: {quoted_list(@dangling)}") }
+    text
+  }
 }
 
 // Returns why a record doesn't have a shape, or none if it does.

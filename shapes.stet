@@ -12,6 +12,7 @@ import json
 import unicode
 import ./withdrawal { Need }
 
+part values
 part records
 part checks
 part schema

@@ -1,4 +1,4 @@
-// Following a refusal back to its root causes, and putting that into words.
+// Following a refusal back to its root causes.
 
 part of shapes
 
@@ -76,7 +76,8 @@ pub fn Report.explain(self, id: Str, shape: Str) -> Text fails LookupError {
   claim fails == not (@records.has(id) and @schema.shapes.has(shape))
   claim if fails error { @is_unknown(error, id, shape) }
 
-  // With the claims on the three messages below, this says that no cause or record is left out.
+  // With the claims on the messages in refusals.stet, this says that no cause or record is left
+  // out.
   claim if succeeds {
     every refusal in @trace(id, shape) { result.contains("{refusal}") }
   }
@@ -94,59 +95,4 @@ fn Refusal.blamed(self) -> List<(Text, Text)> {
     :shortage(shortage) => shortage.refused.map(id => (id, shortage.rule.shape))
     :missing_field(_) | :bad_field(_, _) => []
   })
-}
-
-Refusal is Shown {
-  fn text(self) -> Text {
-    claim every cause in @causes { result.contains("\n  {cause}") }
-
-    var text = "{quoted(@id)} is refused as {named(@shape)}:"
-    for cause in @causes { text.add("\n  {cause}") }
-    text
-  }
-}
-
-Cause is Shown {
-  fn text(self) -> Text {
-    claim if self is :shortage(shortage) { result == "{shortage}" }
-
-    match self {
-      :missing_field(broken) => field_text(broken.rule(), "missing")
-      :bad_field(broken, value) => field_text(broken.rule(), "{value}")
-      :shortage(shortage) => "{shortage}"
-    }
-  }
-}
-
-fn field_text(rule: FieldRule, found: Str) -> Text {
-  "{named(rule.name)} is {found}, but must be {rule.check}"
-}
-
-Shortage is Shown {
-  fn text(self) -> Text {
-    claim every id in @refused { result.contains(quoted(id)) }
-    claim every id in @dangling { result.contains(quoted(id)) }
-
-    var text = "{named(@rule.label)} needs "
-    if @rule.is_for_every_link {
-      text.add("every link to be to {named(@rule.shape)}")
-    } else {
-      text.add("{@rule.at_least.with_noun("link", "links")} to {named(@rule.shape)}, but has ")
-
-      // Those that remain may have been refused since, so their number is only a limit.
-      text.add(
-        if @remaining.is_empty() { "none" } else { "at most {@remaining.size.with_commas()}" }
-      )
-    }
-
-    if not @refused.is_empty() { text.add("; refused: {quoted_list(@refused)}") }
-    if not @dangling.is_empty() { text.add("; no such record: {quoted_list(@dangling)}") }
-    text
-  }
-}
-
-fn quoted_list(ids: [Text]) -> Text {
-  claim every id in ids { result.contains(quoted(id)) }
-
-  ids.map(id => quoted(id)).join(", ")
 }
