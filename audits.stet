@@ -34,7 +34,7 @@ Audit is Shown {
     for id in @strays { text.add("\nno shape applies to {quoted(id)}") }
     if not @cited.is_empty() { text.add("\ncited:") }
     for at, refusal in @cited {
-      // Without this, the proof takes a longer search than an importer's `stet prove deps` makes.
+      // The text has each cited refusal so far.
       invariant every done in @cited[..at] { text.contains("\n{done}") }
 
       text.add("\n{refusal}")
@@ -99,7 +99,7 @@ fn Report.strays(self) -> List<Text> {
 
   var strays = List<Text>()
   for at in 0..@records.size {
-    // Without this, or as a filter, the proof takes a long search.
+    // The strays so far are listed, in order.
     invariant strays == @records.keys()[..at].filter(id => @is_stray(id))
 
     id = @records.key_at(at)

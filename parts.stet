@@ -50,7 +50,7 @@ fn join_by_id(take parts: List<Record>) -> Map<Text, Record> fails FieldConflict
       by_id.put(copy part.id, part)
     }
 
-    // An importer may prove this again, and without these the search is close to its limit.
+    // The records now have this part's fields and links too, and no others.
     proof fields_stay_joined(before, by_id, old parts, at)
     proof links_stay_joined(before, by_id, old parts, at)
   }

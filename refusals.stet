@@ -112,20 +112,20 @@ pub fn Report.refusals_of(self, id: Str) -> List<Refusal> fails LookupError {
   @schema.shapes.keys().filter_map(shape => @find_refusal(id, shape))
 }
 
-fn Report.find_refusal(self, id: Str, shape: Str) -> Refusal? {
-  proved require @records.has(id) and @schema.shapes.has(shape)
-  claim (result is none) == @has_shape(id, shape)
+fn Report.find_refusal(self, id: Str, name: Str) -> Refusal? {
+  proved require @records.has(id) and @schema.shapes.has(name)
+  claim (result is none) == @has_shape(id, name)
   claim if result is some(found) {
-    found.id == id and found.shape == shape and @is_faithful(found)
+    found.id == id and found.shape == name and @is_faithful(found)
   }
 
-  round = try @round_of(id, shape)
+  round = try @round_of(id, name)
   record = @records[id]
-  shape_at = @schema.shapes.position(shape) else panic("the shape's name was checked")
-  rules = @schema.shapes.value_at(shape_at)
-  proof refused_broke_a_rule(self, id, shape, round)
-  causes = field_causes(record, @schema, shape_at) + @link_causes(record, rules, round)
-  Refusal { id, shape, round, causes }
+  shape_at = @schema.shapes.position(name) else panic("the shape's name was checked")
+  shape = @schema.shapes.value_at(shape_at)
+  proof refused_broke_a_rule(self, id, name, round)
+  causes = field_causes(record, @schema, shape_at) + @link_causes(record, shape, round)
+  Refusal { id, shape: name, round, causes }
 }
 
 fn field_causes(record: Record, schema: Frozen<Schema>, shape_at: Size) -> List<Cause> {
@@ -138,6 +138,7 @@ fn field_causes(record: Record, schema: Frozen<Schema>, shape_at: Size) -> List<
 
   var causes = List<Cause>()
   for rule_at in 0..schema.shapes.value_at(shape_at).field_rules.size {
+    // There's a cause for each broken rule so far, in order.
     invariant are_about_fields(
       causes,
       shape.field_rules[..rule_at].filter(done => not passes_field(record, done)),
@@ -148,33 +149,8 @@ fn field_causes(record: Record, schema: Frozen<Schema>, shape_at: Size) -> List<
       and causes.is_empty()
         == every done in shape.field_rules[..rule_at] { passes_field(record, done) }
 
-    rule = SharedRule { schema, shape_at, rule_at }
-    if field_cause(record, rule) is some(cause) { causes.push(cause) }
-  }
-
-  causes
-}
-
-fn Report.link_causes(self, record: Record, shape: Shape, round: Size) -> List<Cause> {
-  proved require every rule in shape.link_rules { @schema.shapes.has(rule.shape) }
-  claim result.is_empty() == every rule in shape.link_rules { not @was_short(record, rule, round) }
-  claim every cause in result { @is_real_cause(record, shape, cause, round) }
-  claim are_about_links(result, shape.link_rules.filter(rule => @was_short(record, rule, round)))
-
-  var causes = List<Cause>()
-  for at, rule in shape.link_rules {
-    // An importer may prove this again, and as a filter_map it can reach its limit.
-    invariant are_about_links(
-      causes,
-      shape.link_rules[..at].filter(done => @was_short(record, done, round)),
-    )
-
-    // The search finds these two by itself, but slowly.
-    invariant (every cause in causes { @is_real_cause(record, shape, cause, round) })
-      and causes.is_empty()
-        == every done in shape.link_rules[..at] { not @was_short(record, done, round) }
-
-    if @link_cause(record, rule, round) is some(cause) { causes.push(cause) }
+    shared = SharedRule { schema, shape_at, rule_at }
+    if field_cause(record, shared) is some(cause) { causes.push(cause) }
   }
 
   causes
@@ -196,6 +172,31 @@ fn field_cause(record: Record, shared: SharedRule) -> Cause? {
   if shared.rule().accepts(record) { return none }
   value = record.fields.get(shared.rule().name) else return :missing_field(shared)
   :bad_field(shared, value)
+}
+
+fn Report.link_causes(self, record: Record, shape: Shape, round: Size) -> List<Cause> {
+  proved require every rule in shape.link_rules { @schema.shapes.has(rule.shape) }
+  claim result.is_empty() == every rule in shape.link_rules { not @was_short(record, rule, round) }
+  claim every cause in result { @is_real_cause(record, shape, cause, round) }
+  claim are_about_links(result, shape.link_rules.filter(rule => @was_short(record, rule, round)))
+
+  var causes = List<Cause>()
+  for at, rule in shape.link_rules {
+    // There's a cause for each short rule so far, in order.
+    invariant are_about_links(
+      causes,
+      shape.link_rules[..at].filter(done => @was_short(record, done, round)),
+    )
+
+    // Each cause is real, and there's none only while no rule has been short.
+    invariant (every cause in causes { @is_real_cause(record, shape, cause, round) })
+      and causes.is_empty()
+        == every done in shape.link_rules[..at] { not @was_short(record, done, round) }
+
+    if @link_cause(record, rule, round) is some(cause) { causes.push(cause) }
+  }
+
+  causes
 }
 
 // Judges a link rule as it stood when a round began. Counting a target that was refused in that
@@ -225,7 +226,7 @@ fn Report.sort_links(self, record: Record, rule: LinkRule, round: Size) -> Short
 
   var remaining = List<Text>(), refused = List<Text>(), dangling = List<Text>()
   for at, id in record.linked_ids(rule.label) {
-    // As three filters, this is proved with some custom checks and not with others.
+    // Each link so far is in just the list that it belongs to, in order.
     invariant remaining == all[..at].filter(done => @had_shape(done, rule.shape, round))
       and refused
         == all[..at].filter(done => @records.has(done) and not @had_shape(done, rule.shape, round))

@@ -76,8 +76,7 @@ pub fn Report.explain(self, id: Str, shape: Str) -> Text fails LookupError {
   claim fails == not (@records.has(id) and @schema.shapes.has(shape))
   claim if fails error { @is_unknown(error, id, shape) }
 
-  // With the claims on the messages in refusals.stet, this says that no cause or record is left
-  // out.
+  // With the claims on the messages in refusals.stet, this leaves out no cause or record.
   claim if succeeds {
     every refusal in @trace(id, shape) { result.contains("{refusal}") }
   }

@@ -82,7 +82,7 @@ proof fn inherited_has_a_source(report: Report, id: Str, name: Str) {
   refused_broke_a_rule(report, id, name, round)
   record = report.records[id]
 
-  // An importer may prove this again, and without these steps it can reach its limit.
+  // Its fields passed, so the rule that it broke is a link rule.
   prove passes_fields(record, report.schema.shapes[name]) and round >= 0
   rules = report.schema.shapes[name].link_rules
   at = rules.find_where(rule => report.was_short(record, rule, round)) else return
