@@ -143,6 +143,17 @@ proof fn short_rules_are_causes(report: Report, refusal: Refusal) {
   }
 }
 
+proof fn real_shortage_is_short(report: Report, record: Record, shortage: Shortage, round: Int) {
+  require report.is_real_shortage(record, shortage, round)
+  claim report.was_short(record, shortage.rule, round)
+  claim every to: Text {
+    shortage.refused.has(to)
+      == (linked(record, shortage.rule.label).has(to)
+        and report.records.has(to)
+        and not report.had_shape(to, shortage.rule.shape, round))
+  }
+}
+
 proof fn blame_follows_rounds(report: Report, refusal: Refusal, to: Text, target: Text) {
   require report.is_faithful(refusal)
   claim refusal.blames((to, target)) == report.rests_on(refusal.id, refusal.shape, to, target)
@@ -163,6 +174,11 @@ proof fn blame_follows_rounds(report: Report, refusal: Refusal, to: Text, target
           == (linked(record, shortage.rule.label).has(to)
             and report.records.has(to)
             and not report.had_shape(to, shortage.rule.shape, refusal.round))
+    }
+  } by {
+    if cause is :shortage(shortage) {
+      // The refusal is faithful, so the shortage is real.
+      real_shortage_is_short(report, record, shortage, refusal.round)
     }
   }
 }
