@@ -35,4 +35,3 @@ None.
 - A shortage's message says "at most", since the links that remained may have been refused later. An audit doesn't cite those.
 - The count in a shortened list of choices includes repeats.
 - A value or a choice of -0.0 shows its sign. A range's bound of -0.0 reads `0`, since its sign makes no difference.
-- An audit goes by the causes that each refusal has. So mending its problems can bring others to light, where a knock-on lost another link in a later round.

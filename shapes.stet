@@ -2,8 +2,8 @@
 // rules for links to other shapes.
 //
 // Make a Schema from Shapes, and pass Records to its `validate`. The Report that it returns has
-// each record's shapes, and explains each refusal. demo/main.stet shows all of that. Give the
-// shapes selectors, and the report's `audit` says whether the records are valid, and what to mend.
+// each record's shapes, and explains each refusal. Give the shapes selectors, and the report's
+// `audit` says whether the records are valid, and what to mend. README.md has an example.
 // If a record may come in several parts, call `validate_parts` in place of `validate`.
 
 pub module

@@ -18,6 +18,6 @@ run_example() {
   release_and_expect "$(block "$1" text)" "$2"
 }
 
-run_example '## Using it' 0
+run_example '## Validating your records' 1
+run_example '### Checking against a catalog' 0
 run_example '### Records that come in parts' 0
-run_example '### Audits' 1

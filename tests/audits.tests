@@ -65,6 +65,24 @@ test "a bad age is the one problem, and all that it brings down are knock-ons" {
     """
 }
 
+test "README.md's team is explained as it shows, and passes once it's mended" {
+  schema = Schema([team_by_kind().every_link("member", to: "Member"), member_by_kind()])
+  blue = of_kind("blue", "team").link("member", "cy").link("member", "di")
+  report = schema.validate([blue, blue_person("cy", 41), blue_person("di", 7)])
+  expect report.explain("cy", "Member") == """
+    "cy" is refused as Member:
+      team needs 1 link to Team, but has none; refused: "blue"
+    "blue" is refused as Team:
+      member needs 2 links to Member, but has at most 1; refused: "di"
+      member needs every link to be to Member; refused: "di"
+    "di" is refused as Member:
+      age is 7, but must be an integer from 18 to 120
+    """
+
+  mended = schema.validate([blue, blue_person("cy", 41), blue_person("di", 27)])
+  expect "{mended.audit()}" == "passed: 3 records"
+}
+
 test "a team that lists a member who doesn't exist is a problem" {
   var directory = blue_team()
   directory.add(of_kind("blue", "team").link("member", "cy").link("member", "ghost"))
