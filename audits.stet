@@ -213,6 +213,8 @@ fn Report.excuses(
   claim result == @is_excused(id, shape, round)
 
   if not @records.has(id) { return false }
+
+  // The target's marks are about this id and shape.
   proof numbering_is_one_to_one(self)
   target = @candidate_of(id, shape)
   was_refused = @rounds[target] is some(earlier) and earlier < round

@@ -311,6 +311,7 @@ proof fn citing_carries_over(
       if report.blames_at(candidate, other) { late.has(candidate) }
     }
   } by {
+    // Blame goes to an earlier round, so none comes from round 0.
     blame_goes_back(report, candidate)
   }
 }
@@ -416,5 +417,7 @@ proof fn causes_match_rules(report: Report, refusal: Refusal) {
   }
 
   short_rules_are_causes(report, refusal)
+
+  // So going by the causes is the same as going by the rules.
   inheritance_goes_by_rules(report, refusal.id, refusal.shape, refusal.round)
 }
